@@ -1,0 +1,24 @@
+# Notes
+
+## Open questions
+- **When is a file's rarity measured?** If it were counted afresh, a banned ad could free itself by
+  coming back under enough accounts. So it's counted once, when the bundle is condemned. An ad that
+  was spread over many accounts *before* its ban still looks like a common library, and its copies
+  are held only if they share enough files. Limiting who may open an account would close that gap.
+- **Should new evidence reopen a cleared bundle?** Here it doesn't: a reviewer's verdict stands until
+  a reviewer changes it.
+- **Are the weights right?** The spec gives no numbers. Those in README.md are a guess that hasn't
+  been tried on real ads.
+
+## Rules that must always hold
+1. A file that's marked as trusted never counts against my bundle.
+2. My bundle is held only for files that it shares with a condemned bundle, never with one that's
+   merely held.
+3. Reversing a verdict releases exactly the bundles that the remaining evidence wouldn't hold.
+4. A held or condemned ad is never served, and nothing that an advertiser does can release it.
+5. A rarer file never weighs less, and one that's in more cleared ads never weighs more.
+6. Only reviewers give verdicts, trust files and see evidence. Other advertisers see nothing of mine
+   but the ads that are served.
+7. What I uploaded comes back byte for byte, even after a crash, and identical files are stored once.
+
+## Other rules
