@@ -1,0 +1,57 @@
+// What advertisers have uploaded. It only grows, since any bundle may be needed as evidence.
+import error
+import server/saved_state { Tx }
+import server/store
+import ./bundle { Bundle, Entry, Name }
+
+// Bundles that repeat stored files use no disk quota, but they do use memory.
+const max_entries_per_advertiser = 100_000
+
+pub data BundleIndexes { advertiser: store.Index<Text>, name: store.Index<(Text, Text)> }
+
+pub BundleIndexes is store.Indexes<Text, Bundle> {
+  fn add_keys(edit self, _id: Text, row: Bundle) {
+    @advertiser.add_amount(row.advertiser, row.entries.size)
+    @name.add_unique((row.advertiser, row.name))
+  }
+}
+
+pub type Catalog {
+  pub readonly bundles: store.Table<Text, Bundle, store.InMemory, BundleIndexes> = store.Table(),
+}
+
+pub Catalog is store.Tables { may edit }
+
+pub fn Catalog.new() -> Catalog { Catalog {} }
+
+pub data Added { id: Text, bundle: Bundle, is_new: Bool }
+
+// Adds a bundle for the user whom the change is for. The same name and files again add nothing, so
+// an upload is safe to retry.
+pub fn Catalog.add_bundle(edit self, edit tx: Tx, name: Name, entries: [Entry]) -> Added {
+  if @bundles.find(it => it.name, (tx.user_id, name)) is some((id, earlier)) {
+    if earlier.entries != entries {
+      fail error.conflict("you have a different bundle with that name", code: "name_taken")
+    }
+
+    return Added { id, bundle: earlier, is_new: false }
+  }
+
+  if @bundles.sum_by(it => it.advertiser, tx.user_id) + entries.size > max_entries_per_advertiser {
+    fail error.forbidden("your bundles have too many files", code: "over_quota")
+  }
+
+  id = tx.new_id()
+  added = Bundle { advertiser: tx.user_id, name, uploaded_at: tx.now, entries }
+  @bundles.insert(id, added)
+  Added { id, bundle: added, is_new: true }
+}
+
+pub fn Catalog.check_rules(self, before: Catalog, edit tx: Tx) {
+  Catalog { bundles } = self  // A new table won't compile until it's listed here.
+
+  tx.guard_rule("a bundle never changes", bundles.all_old_rows(before.bundles, _ => false))
+
+  is_own = bundles.all_new_values(before.bundles, row => row.advertiser, id => id == tx.user_id)
+  tx.guard_rule("a bundle belongs to whoever uploaded it", is_own)
+}

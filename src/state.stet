@@ -1,0 +1,18 @@
+// The stored data. Rows are kept in memory, and each change is on disk before its response is sent.
+import server/saved_state { Tx }
+import server/store
+import ./catalog { Catalog }
+
+pub type State { pub catalog: Catalog = Catalog() }
+pub State is store.Tables
+
+pub const database = saved_state.Database<State>.new()
+
+pub State is saved_state.Stored {
+  keeps_members = true
+
+  // This runs after every change. If a rule is broken, nothing is saved.
+  fn rules(before: State, after: State, edit tx: Tx) {
+    after.catalog.check_rules(before.catalog, edit tx)
+  }
+}
