@@ -22,3 +22,6 @@
 7. What I uploaded comes back byte for byte, even after a crash, and identical files are stored once.
 
 ## Other rules
+- Bundles and accounts can't be edited or deleted, since any bundle may be needed as evidence.
+- Sharing isn't wholly secret from someone who has the same bytes: identical files have the same
+  ETag, and only the first advertiser to upload a file is charged quota for it.

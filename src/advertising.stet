@@ -1,15 +1,22 @@
 // The routes for an advertiser's own bundles.
+import error
 import json { Json }
 import multipart
+import server/attachments
 import server/http { Request, Response, SignedIn }
 import server/verbs { Verbs }
 import ./bundle { Bundle, Entry }
-import ./state { database }
+import ./downloads
+import ./paging { PageQuery }
+import ./state { State, database }
 import ./upload_form
 
 const max_upload_bytes = 10 << 20
 
 pub fn add_routes(edit router: http.Router<Text>) {
+  router.read("GET /bundles", list)
+  router.read("GET /bundles/:id", show)
+  router.stream("GET /bundles/:id/files/*", download)
   router.with(http.Options { max_body: max_upload_bytes }, group => {
     group.write("POST /bundles", upload)
   })
@@ -21,10 +28,48 @@ fn own_bundle(id: Str, row: Bundle) -> OwnBundle {
   OwnBundle { id, name: row.name, uploaded_at: row.uploaded_at, files: row.entries }
 }
 
+// Someone else's bundle gets 404, as if it didn't exist.
+fn find_own(state: State, caller: SignedIn<Text>, id: Str) -> Bundle {
+  row = error.found(state.catalog.bundles.get(id))
+  if row.advertiser != caller.id { fail error.not_found() }
+  row
+}
+
 fn upload(caller: SignedIn<Text>, request: Request, form: multipart.Form) -> Response {
   sent = request.compute(() => upload_form.parse(form))
-  database.change(caller, (state, tx) => {
+
+  // Even a file that's already stored is written, and then dropped. Skipping it would be faster,
+  // and so would tell the caller that someone else has uploaded it.
+  contents = form.files.map(file => file.content[..])
+  folder = database.upload_folder()
+  attachments.create_many(caller, caller.id, folder, contents, database, (state, tx, files) => {
+    for file in files { state.catalog.add_file(file) }
     added = state.catalog.add_bundle(edit tx, sent.name, sent.entries)
     http.json_of(if added.is_new { 201 } else { 200 }, own_bundle(added.id, added.bundle))
   })
+}
+
+data OwnBundles is Json { bundles: List<OwnBundle>, next: Text? }
+
+fn list(caller: SignedIn<Text>, request: Request, query: PageQuery) -> OwnBundles {
+  database.read(request, state => {
+    rows = state.catalog.bundles.all_with_key(it => it.advertiser, caller.id).reversed()
+    page = rows.page(query.from, query.limit, (id, row) => own_bundle(id, row))
+    OwnBundles { bundles: page.items, next: page.next }
+  })
+}
+
+fn show(caller: SignedIn<Text>, request: Request, id: Str) -> OwnBundle {
+  database.read(request, state => own_bundle(id, find_own(state, caller, id)))
+}
+
+fn download(
+  caller: SignedIn<Text>,
+  edit out: http.Stream,
+  request: Request,
+  id: Str,
+  path: http.Rest,
+) {
+  row = database.read(request, state => find_own(state, caller, id))
+  downloads.send(request, row, path.text, edit out)
 }

@@ -1,8 +1,9 @@
 // What advertisers have uploaded. It only grows, since any bundle may be needed as evidence.
 import error
+import server/attachments
 import server/saved_state { Tx }
 import server/store
-import ./bundle { Bundle, Entry, Name }
+import ./bundle { Bundle, Digest, Entry, Name }
 
 // Bundles that repeat stored files use no disk quota, but they do use memory.
 const max_entries_per_advertiser = 100_000
@@ -18,11 +19,17 @@ pub BundleIndexes is store.Indexes<Text, Bundle> {
 
 pub type Catalog {
   pub readonly bundles: store.Table<Text, Bundle, store.InMemory, BundleIndexes> = store.Table(),
+  pub readonly files: store.Table<Digest, attachments.File> = store.Table(),
 }
 
 pub Catalog is store.Tables { may edit }
 
 pub fn Catalog.new() -> Catalog { Catalog {} }
+
+// If the same content is already stored, no row takes this copy, so the library deletes it.
+pub fn Catalog.add_file(edit self, file: attachments.File) {
+  if not @files.has(file.sha256) { @files.insert(file.sha256, file) }
+}
 
 pub data Added { id: Text, bundle: Bundle, is_new: Bool }
 
@@ -48,10 +55,23 @@ pub fn Catalog.add_bundle(edit self, edit tx: Tx, name: Name, entries: [Entry]) 
 }
 
 pub fn Catalog.check_rules(self, before: Catalog, edit tx: Tx) {
-  Catalog { bundles } = self  // A new table won't compile until it's listed here.
+  Catalog { bundles, files } = self  // A new table won't compile until it's listed here.
 
   tx.guard_rule("a bundle never changes", bundles.all_old_rows(before.bundles, _ => false))
 
   is_own = bundles.all_new_values(before.bundles, row => row.advertiser, id => id == tx.user_id)
   tx.guard_rule("a bundle belongs to whoever uploaded it", is_own)
+
+  is_complete = bundles.all_new_values(
+    before.bundles,
+    row => row.entries,
+    entries => { entries.all(entry => files.has(entry.digest)) },
+  )
+  tx.guard_rule("a bundle's files are stored", is_complete)
+
+  is_added = files.all_changes(before.files, (digest, was, now) => {
+    was is none and now is some(file) and file.sha256 == digest
+  })
+
+  tx.guard_rule("a file is stored under its digest, and never changes", is_added)
 }

@@ -8,6 +8,7 @@ fn entry(content: Str) -> Entry {
 // is given that bundle's id.
 fn is_allowed(user_id: Str, make_edit: fn(edit Catalog, Str)) -> Bool {
   var before = Catalog(), tx = tx_for("ann")
+  before.add_file(attachments.fake_file("script"))
   added = before.add_bundle(edit tx, "sale", [entry("script")])
   var after = copy before
   make_edit(edit after, added.id)
@@ -30,6 +31,20 @@ test "a bundle never changes" {
 test "a bundle belongs to whoever uploaded it" {
   expect is_allowed("ann", Catalog.duplicate)
   expect not is_allowed("bo", Catalog.duplicate)
+}
+
+test "a bundle's files are stored" {
+  expect not is_allowed("ann", (catalog, id) => {
+    catalog.duplicate(id)
+    _ = catalog.bundles.update("copy", row => row.entries.push(entry("missing")))
+  })
+}
+
+test "a file is stored under its digest, and never changes" {
+  other = attachments.fake_file("other")
+  expect is_allowed("bo", (catalog, _) => catalog.add_file(other))
+  expect not is_allowed("ann", (catalog, _) => catalog.files.put(entry("new").digest, other))
+  expect not is_allowed("ann", (catalog, _) => catalog.files.remove(entry("script").digest))
 }
 
 test "an advertiser's bundles list at most 100,000 files" {

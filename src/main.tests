@@ -1,7 +1,11 @@
 // These tests run the real server on a simulated network, disk and clock.
+import tasks
 import server/access_test { Customer }
 import server/request_search
-import server/scenarios { anonymous, kill, start }
+import server/scenarios {
+  anonymous, count_files_containing, count_writes_containing, kill, start, wait,
+}
+import server/two_worlds
 import ./clients { log_in, sign_up, upload }
 
 with scenarios
@@ -11,7 +15,8 @@ fn with_server(scenario: fn()) { scenarios.run(main, scenario) }
 // The next tests find each route by themselves. If one can't make a request work, send it here.
 fn set_up_customer(name: Str) -> Customer {
   (owner, spare) = (sign_up(name), log_in(name))
-  _ = upload(owner, "{name} sale", [("{name}.js", "script of {name}")])
+  id = upload(owner, "{name} sale", [("{name}.js", "script of {name}")]).text_at("id")
+  _ = owner.get("/bundles/{id}/files/{name}.js")
   Customer { people: [owner], leavers: [(spare, spare.new_request("POST", "/logout", ""))] }
 }
 
@@ -56,5 +61,75 @@ test "a malformed bundle is refused" {
     expect upload(ann, "sale", [("a.js", "a"), ("a.js", "b")]).status() == 400
     expect upload(ann, "sale", numbered_files(201)).status() == 400
     expect upload(ann, "sale", numbered_files(200)).status() == 201
+  })
+}
+
+test "identical files are stored once, even if they arrive at the same time" {
+  with_server(() => {
+    people = [sign_up("ann"), sign_up("bo")]
+    replies = simulate(only: [], () => tasks.map_index(2, i => {
+      upload(people[i], "sale", [("{i}.js", "shared script"), ("lib/twin.js", "shared script")])
+    }))
+
+    wait(1m)
+    expect count_files_containing("shared script") == 1
+    for i, reply in replies {
+      expect people[i].get("/bundles/{reply.text_at("id")}/files/lib/twin.js").body
+        == "shared script"
+    }
+  })
+}
+
+test "whatever fails, an acknowledged bundle is kept and a retry doesn't save it twice" {
+  with_server(() => {
+    ann = sign_up("ann")
+    files: List<(Text, Text)> = [("a.js", "script"), ("b.png", "picture")]
+    first = simulate(() => upload(ann, "sale", files))
+
+    id = upload(ann, "sale", files).text_at("id")
+    if first.end is :status(201) { expect first.text_at("id") == id }
+    expect ann.get("/bundles").int_at("bundles.size") == 1
+    for (path, content) in files { expect ann.get("/bundles/{id}/files/{path}").body == content }
+  })
+}
+
+test "an advertiser pages through their bundles, newest first" {
+  with_server(() => {
+    ann = sign_up("ann")
+    for name in ["one", "two", "three"] { _ = upload(ann, name, [("a.js", "script")]) }
+    first = ann.get("/bundles?limit=2")
+    expect first.text_at("bundles.0.name") == "three" and first.int_at("bundles.size") == 2
+    expect ann.get("/bundles?from={first.text_at("next")}").text_at("bundles.0.name") == "one"
+  })
+}
+
+test "a picture keeps its type, and a page can't run as part of this site" {
+  with_server(() => {
+    ann = sign_up("ann")
+    id = upload(ann, "sale", [("img/é 1%.PNG", "picture"), ("ad.html", "<script>"), ("empty", "")])
+      .text_at("id")
+    expect ann.get("/bundles/{id}/files/img/%C3%A9%201%25.PNG").header("content-type")
+      == "image/png"
+    expect ann.get("/bundles/{id}/files/ad.html").header("content-type").starts_with("text/plain")
+    expect ann.get("/bundles/{id}/files/empty").body == ""
+    expect ann.get("/bundles/{id}/files/missing").status() == 404
+  })
+}
+
+test "nobody else can tell that Ann has uploaded a bundle" {
+  two_worlds.run(with_server, worlds => {
+    (ann, bo) = (sign_up("ann"), sign_up("bo"))
+    _ = upload(bo, "same", [("a.js", "script")])
+    _ = worlds.secretly(owner: ann, outsiders: [bo, anonymous()], () => upload(ann, "sale", [
+      ("a.js", "script"),
+    ]))
+  })
+}
+
+test "a file that's already stored is written like a new one, so that speed doesn't give it away" {
+  with_server(() => {
+    _ = upload(sign_up("ann"), "sale", [("a.js", "shared script")])
+    _ = upload(sign_up("bo"), "guess", [("a.js", "shared script")])
+    expect count_writes_containing("shared script") == 2
   })
 }

@@ -50,6 +50,10 @@ fn main() {
   _ = exec.stop(server, :kill, 0s)
   server = start()
   if upload_largest(ann) != original { panic("the bundle is lost") }
+  for number in 0..file_count {
+    file = ann.get("/bundles/{original.id}/files/{path_of(number)}")
+    if file.body != content_of(number).bytes { panic("a file came back changed") }
+  }
 
   // On Windows, :term is a kill.
   stopped = exec.stop(server, :term, 10s)
