@@ -1,0 +1,53 @@
+// How much one file counts against the bundles that contain it.
+
+// A bundle whose files weigh this much in all is held.
+pub const hold_threshold = 50
+
+pub type Weight = Int where 0 <= it <= 100
+pub type AdvertiserCount = Size where it >= 1
+
+// All that a file's weight depends on. Held bundles have no place here.
+pub data FileFacts {
+  is_trusted: Bool,
+  cleared_bundles: Size,
+  // How many advertisers had the file when a bundle was condemned with it. It's none if the file
+  // isn't in a condemned bundle.
+  advertisers_when_condemned: AdvertiserCount?,
+}
+
+pub fn weight(facts: FileFacts) -> Weight {
+  claim if facts.is_trusted or facts.advertisers_when_condemned is none { result == 0 }
+
+  // One file that was the condemned advertiser's alone is enough, even after a mistaken clearance.
+  claim if not facts.is_trusted
+      and facts.advertisers_when_condemned == 1
+      and facts.cleared_bundles <= 2 {
+    result >= 50
+  }
+
+  if facts.is_trusted { return 0 }
+  advertisers = facts.advertisers_when_condemned else return 0
+  discounted(rarity(advertisers), facts.cleared_bundles)
+}
+
+// Halves at 11 advertisers, and reaches 0 at about a thousand.
+fn rarity(advertisers: AdvertiserCount) -> Weight { 1000 / (9 + advertisers) }
+
+// Halves at two cleared bundles.
+fn discounted(full: Weight, cleared_bundles: Size) -> Weight { full * 2 / (2 + cleared_bundles) }
+
+pub proof fn rarer_files_never_weigh_less(
+  facts: FileFacts,
+  few: AdvertiserCount,
+  many: AdvertiserCount,
+) {
+  require few <= many
+  claim weight(FileFacts { ..facts, advertisers_when_condemned: few })
+    >= weight(FileFacts { ..facts, advertisers_when_condemned: many })
+}
+
+pub proof fn clearances_never_add_weight(facts: FileFacts, few: Size, many: Size) {
+  require few <= many
+  claim weight(FileFacts { ..facts, cleared_bundles: few })
+    >= weight(FileFacts { ..facts, cleared_bundles: many })
+}

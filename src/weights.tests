@@ -1,0 +1,27 @@
+fn suspect(advertisers: AdvertiserCount, cleared_bundles: Size = 0) -> FileFacts {
+  FileFacts { is_trusted: false, cleared_bundles, advertisers_when_condemned: advertisers }
+}
+
+test "rare files weigh more" {
+  for (advertisers, expected) in [
+    (1, 100),
+    (2, 90),
+    (11, 50),
+    (12, 47),
+    (91, 10),
+    (991, 1),
+    (992, 0),
+  ] {
+    expect weight(suspect(advertisers)) == expected
+  }
+}
+
+test "files that are common among cleared ads are discounted" {
+  for (cleared, expected) in [(0, 100), (1, 66), (2, 50), (3, 40), (18, 10), (199, 0)] {
+    expect weight(suspect(1, cleared)) == expected
+  }
+}
+
+expect weight(suspect(11, cleared_bundles: 2)) == 25
+expect weight(FileFacts { ..suspect(1), is_trusted: true }) == 0
+expect weight(FileFacts { ..suspect(1), advertisers_when_condemned: none }) == 0
