@@ -9,6 +9,10 @@ fn enter(path: Str, name: Str) -> TestClient {
 pub fn sign_up(name: Str) -> TestClient { enter("/join", name) }
 pub fn log_in(name: Str) -> TestClient { enter("/login", name) }
 
+pub const admin_settings: [Str] = ["ADMIN_NAME=chief", "ADMIN_PASSWORD=chief password"]
+
+pub fn admin() -> TestClient { log_in("chief") }
+
 // Each file is a path and its content.
 pub fn upload(client: TestClient, name: Str, files: [(Text, Text)]) -> Reply {
   var parts: List<multipart.Part> = [:field("name", name)]

@@ -11,6 +11,7 @@ import server/members
 import server/saved_state
 import ./accounts
 import ./advertising
+import ./roles
 import ./state { database }
 
 fn add_routes(edit router: http.Router<Text>) {
@@ -31,12 +32,15 @@ fn main() {
 
   http_config = http.Config {
     max_body: 65_536,
+    staff_role: roles.reviewer,
     logged_params: ["id"],  // The log shows each write's :id, so it mustn't be a secret.
   }
 
   // Check the settings first, since opening the data may upgrade it, and that can't be undone.
   http_config.validate(host)
   with saved_state.Store = database.open() {
+    members.add_admin_from_env("ADMIN_NAME", "ADMIN_PASSWORD", database, role: roles.admin)
+
     // Up to four cores serve requests. They share what's provided above, and each has its own
     // copy of anything that's created inside this call.
     cores.each(config.core_count(port), _ => {

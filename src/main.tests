@@ -6,18 +6,25 @@ import server/scenarios {
   anonymous, count_files_containing, count_writes_containing, kill, start, wait,
 }
 import server/two_worlds
-import ./clients { log_in, sign_up, upload }
+import ./clients { admin, log_in, sign_up, upload }
 
 with scenarios
 
-fn with_server(scenario: fn()) { scenarios.run(main, scenario) }
+fn with_server(scenario: fn()) {
+  scenarios.run(main, settings: clients.admin_settings, scenario)
+}
 
 // The next tests find each route by themselves. If one can't make a request work, send it here.
 fn set_up_customer(name: Str) -> Customer {
   (owner, spare) = (sign_up(name), log_in(name))
   id = upload(owner, "{name} sale", [("{name}.js", "script of {name}")]).text_at("id")
   _ = owner.get("/bundles/{id}/files/{name}.js")
-  Customer { people: [owner], leavers: [(spare, spare.new_request("POST", "/logout", ""))] }
+  Customer {
+    people: [owner],
+    staff: [admin()],
+    staff_only: ["/reviewers/*"],
+    leavers: [(spare, spare.new_request("POST", "/logout", ""))],
+  }
 }
 
 test "each route keeps advertisers apart" {
@@ -131,5 +138,19 @@ test "a file that's already stored is written like a new one, so that speed does
     _ = upload(sign_up("ann"), "sale", [("a.js", "shared script")])
     _ = upload(sign_up("bo"), "guess", [("a.js", "shared script")])
     expect count_writes_containing("shared script") == 2
+  })
+}
+
+test "only an admin appoints and dismisses reviewers" {
+  with_server(() => {
+    joined = anonymous().post("/join", "name=rae&password=rae+password", :form)
+    (rae, path) = (log_in("rae"), "/reviewers/{joined.text_at("id")}")
+    expect rae.put(path, "").status() == 403
+    expect admin().put("/reviewers/nobody", "").status() == 404
+    expect admin().put(path, "").status() == 204
+
+    friend = anonymous().post("/join", "name=bo&password=bo+password", :form).text_at("id")
+    expect rae.put("/reviewers/{friend}", "").status() == 403
+    expect admin().delete(path).status() == 204
   })
 }
