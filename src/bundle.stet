@@ -30,3 +30,6 @@ expect is_file_path("a".repeat(255)) and not is_file_path("a".repeat(256))
 
 pub data Entry { path: FilePath, digest: Digest, size: Size }
 pub data Bundle { advertiser: Text, name: Name, uploaded_at: Moment, entries: List<Entry> }
+
+// Each distinct file once, however many paths it's at.
+pub fn Bundle.digests(self) -> List<Digest> { Set.of(@entries.map(entry => entry.digest)).keys() }

@@ -20,11 +20,15 @@ pub BundleIndexes is store.Indexes<Text, Bundle> {
 pub type Catalog {
   pub readonly bundles: store.Table<Text, Bundle, store.InMemory, BundleIndexes> = store.Table(),
   pub readonly files: store.Table<Digest, attachments.File> = store.Table(),
+  uploaders: store.Table<(Digest, Text), ()> = store.Table(),  // by file and advertiser
 }
 
 pub Catalog is store.Tables { may edit }
 
 pub fn Catalog.new() -> Catalog { Catalog {} }
+
+// How many advertisers have a bundle with this file.
+pub fn Catalog.advertisers_with(self, digest: Digest) -> Int { @uploaders.count_under(digest) }
 
 // If the same content is already stored, no row takes this copy, so the library deletes it.
 pub fn Catalog.add_file(edit self, file: attachments.File) {
@@ -51,11 +55,13 @@ pub fn Catalog.add_bundle(edit self, edit tx: Tx, name: Name, entries: [Entry]) 
   id = tx.new_id()
   added = Bundle { advertiser: tx.user_id, name, uploaded_at: tx.now, entries }
   @bundles.insert(id, added)
+  for entry in entries { @uploaders.put((entry.digest, tx.user_id), ()) }
   Added { id, bundle: added, is_new: true }
 }
 
 pub fn Catalog.check_rules(self, before: Catalog, edit tx: Tx) {
-  Catalog { bundles, files } = self  // A new table won't compile until it's listed here.
+  // A new table won't compile until it's listed here.
+  Catalog { bundles, files, uploaders: _ } = self
 
   tx.guard_rule("a bundle never changes", bundles.all_old_rows(before.bundles, _ => false))
 

@@ -2,8 +2,9 @@
 import server/saved_state { Tx }
 import server/store
 import ./catalog { Catalog }
+import ./decisions { Decisions }
 
-pub type State { pub catalog: Catalog = Catalog() }
+pub type State { pub catalog: Catalog = Catalog(), pub decisions: Decisions = Decisions() }
 pub State is store.Tables
 
 pub const database = saved_state.Database<State>.new()
@@ -15,5 +16,6 @@ pub State is saved_state.Stored {
   // This runs after every change. If a rule is broken, nothing is saved.
   fn rules(before: State, after: State, edit tx: Tx) {
     after.catalog.check_rules(before.catalog, edit tx)
+    after.decisions.check_rules(before.decisions, after.catalog, edit tx)
   }
 }

@@ -1,0 +1,123 @@
+// What reviewers have decided: verdicts on bundles, and which files to trust.
+//
+// All that a verdict says about files is in its one row, so removing the row reverses all of it.
+import error
+import server/saved_state { Tx }
+import server/store
+import ./bundle { Digest }
+import ./catalog { Catalog }
+import ./roles
+import ./weights { AdvertiserCount, FileFacts }
+
+pub type Ruling = condemned | cleared
+pub type Reason = Text where it.size <= 2_000
+
+// Who made a decision, when and why.
+pub data Signoff { reviewer: Text, at: Moment, reason: Reason }
+
+fn sign_off(tx: Tx, reason: Reason) -> Signoff {
+  Signoff { reviewer: tx.user_id, at: tx.now, reason }
+}
+
+// One of a judged bundle's files, and how many advertisers had it at the time. The count is saved
+// so that a banned ad can't make its files look common by coming back under many accounts.
+pub data JudgedFile { digest: Digest, advertisers: AdvertiserCount }
+
+pub data Verdict { ruling: Ruling, signoff: Signoff, files: List<JudgedFile> }
+
+pub data VerdictIndexes {
+  condemned: store.Index<Digest>,
+  cleared: store.Index<Digest>,
+  condemned_by_rarity: store.Index<(Digest, AdvertiserCount)>,
+}
+
+pub VerdictIndexes is store.Indexes<Text, Verdict> {
+  fn add_keys(edit self, _id: Text, verdict: Verdict) {
+    for file in verdict.files {
+      match verdict.ruling {
+        :condemned => {
+          @condemned.add(file.digest)
+          @condemned_by_rarity.add((file.digest, file.advertisers))
+        }
+        :cleared => @cleared.add(file.digest)
+      }
+    }
+  }
+}
+
+pub type Decisions {
+  // The key is the bundle's id.
+  pub readonly verdicts: store.Table<Text, Verdict, store.InMemory, VerdictIndexes> = store.Table(),
+  pub readonly trusted: store.Table<Digest, Signoff> = store.Table(),
+}
+
+pub Decisions is store.Tables { may edit }
+
+pub fn Decisions.new() -> Decisions { Decisions {} }
+
+// Gives a bundle a verdict, in place of any that it had.
+pub fn Decisions.judge(
+  edit self,
+  tx: Tx,
+  uploads: Catalog,
+  id: Str,
+  ruling: Ruling,
+  reason: Reason,
+) {
+  judged = error.found(uploads.bundles.get(id))
+
+  // Repeating a ruling keeps its counts, or it would release the copies that have come since.
+  files = if @verdicts.get(id) is some(earlier) and earlier.ruling == ruling {
+    earlier.files
+  } else {
+    judged.digests()
+      .map(digest => JudgedFile { digest, advertisers: uploads.advertisers_with(digest) })
+  }
+
+  @verdicts.put(id, Verdict { ruling, signoff: sign_off(tx, reason), files })
+}
+
+pub fn Decisions.reverse_verdict(edit self, id: Str) { @verdicts.remove(id) }
+
+pub fn Decisions.trust(edit self, tx: Tx, digest: Digest, reason: Reason) {
+  @trusted.put(digest, sign_off(tx, reason))
+}
+
+pub fn Decisions.stop_trusting(edit self, digest: Digest) { @trusted.remove(digest) }
+
+pub fn Decisions.ruling_on(self, id: Str) -> Ruling? {
+  @verdicts.read(id, verdict => verdict.ruling)
+}
+
+pub fn Decisions.facts_about(self, digest: Digest) -> FileFacts {
+  FileFacts {
+    is_trusted: @trusted.has(digest),
+    cleared_bundles: @verdicts.count_by(it => it.cleared, digest),
+    advertisers_when_condemned: @fewest_advertisers_when_condemned(digest),
+  }
+}
+
+// Taking the fewest means that one more condemnation never weakens the evidence.
+fn Decisions.fewest_advertisers_when_condemned(self, digest: Digest) -> AdvertiserCount? {
+  if @verdicts.count_by(it => it.condemned, digest) == 0 { return none }
+  rarest = @verdicts.all_by(it => it.condemned_by_rarity).under(digest).first()
+    else panic("a condemned file is in both indexes")
+  rarest.walk_key().1
+}
+
+pub fn Decisions.check_rules(self, before: Decisions, uploads: Catalog, edit tx: Tx) {
+  Decisions { verdicts, trusted } = self  // A new table won't compile until it's listed here.
+
+  is_reviewer = tx.role >= roles.reviewer
+  by_reviewer = verdicts.all_changes(before.verdicts, (_, _, _) => is_reviewer)
+    and trusted.all_changes(before.trusted, (_, _, _) => is_reviewer)
+  tx.guard_rule("only reviewers make decisions", by_reviewer)
+
+  lists_files = verdicts.all_changes(before.verdicts, (id, _, saved) => {
+    verdict = saved else return true
+    uploads.bundles.get(id) is some(judged)
+      and verdict.files.map(file => file.digest) == judged.digests()
+  })
+
+  tx.guard_rule("a verdict lists exactly its bundle's files", lists_files)
+}

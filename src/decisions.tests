@@ -1,0 +1,60 @@
+import ./fixtures { add_bundle, reviewer_tx }
+
+const script: Digest = bundle.digest_of("script")
+
+test "a file's facts follow the verdicts on its bundles" {
+  var uploads = Catalog(), decided = Decisions()
+  first = add_bundle(edit uploads, "ann", ["script", "script"])
+  second = add_bundle(edit uploads, "ann", ["script"])
+  expect decided.facts_about(script).advertisers_when_condemned is none
+
+  decided.judge(reviewer_tx(), uploads, first, :cleared, "")
+  decided.judge(reviewer_tx(), uploads, second, :condemned, "")
+  expect decided.facts_about(script)
+    == FileFacts { is_trusted: false, cleared_bundles: 1, advertisers_when_condemned: 1 }
+
+  decided.judge(reviewer_tx(), uploads, second, :cleared, "")
+  expect decided.facts_about(script)
+    == FileFacts { is_trusted: false, cleared_bundles: 2, advertisers_when_condemned: none }
+}
+
+test "the rarest count among the standing condemnations applies" {
+  var uploads = Catalog(), decided = Decisions()
+  original = add_bundle(edit uploads, "ann", ["script"])
+  comeback = add_bundle(edit uploads, "bo", ["script"])
+  decided.judge(reviewer_tx(), uploads, comeback, :condemned, "")
+  for i in 0..10 { _ = add_bundle(edit uploads, "account {i}", ["script"]) }
+  decided.judge(reviewer_tx(), uploads, original, :condemned, "")
+  decided.judge(reviewer_tx(), uploads, comeback, :condemned, "a better reason")
+  expect decided.facts_about(script).advertisers_when_condemned == 2
+
+  decided.reverse_verdict(comeback)
+  expect decided.facts_about(script).advertisers_when_condemned == 12
+}
+
+// Whether the rules let someone with `role` make this edit, which is given a condemned bundle's id.
+fn is_allowed(role: Int, make_edit: fn(edit Decisions, Str)) -> Bool {
+  var uploads = Catalog(), before = Decisions()
+  id = add_bundle(edit uploads, "ann", ["script"])
+  before.judge(reviewer_tx(), uploads, id, :condemned, "")
+  var after = copy before, tx = saved_state.fake_tx("someone", Moment.epoch(), role)
+  make_edit(edit after, id)
+  after.check_rules(before, uploads, edit tx)
+  tx.broken_rule is none
+}
+
+test "only reviewers make decisions" {
+  (role, tx) = (each(roles.advertiser, roles.reviewer), reviewer_tx())
+  expect is_allowed(role, Decisions.reverse_verdict) == (role == roles.reviewer)
+  expect is_allowed(role, (decided, _) => decided.trust(tx, script, "")) == (role == roles.reviewer)
+}
+
+test "a verdict lists exactly its bundle's files" {
+  expect not is_allowed(roles.reviewer, (decided, id) => {
+    _ = decided.verdicts.update(id, verdict => verdict.files.clear())
+  })
+
+  expect not is_allowed(roles.reviewer, (decided, id) => {
+    decided.verdicts.put("no such bundle", decided.verdicts.get(id) else panic("no verdict"))
+  })
+}
