@@ -25,3 +25,8 @@
 - Bundles and accounts can't be edited or deleted, since any bundle may be needed as evidence.
 - Sharing isn't wholly secret from someone who has the same bytes: identical files have the same
   ETag, and only the first advertiser to upload a file is charged quota for it.
+- A dismissed reviewer's decisions stand.
+- Repeating a ruling replaces its reason and reviewer, but keeps its counts of advertisers. Reversing
+  it and giving it again counts them afresh. Only the standing verdict is kept.
+- A bundle whose verdict is reversed is scored like any other, so it may be held. Reversing when
+  there's no verdict succeeds and changes nothing.

@@ -1,6 +1,12 @@
 // What the tests' advertisers and reviewers can do.
+import json
 import multipart
 import server/scenarios { Reply, TestClient, anonymous, as_user }
+import ./main
+
+pub fn with_server(scene: fn()) {
+  scenarios.run(main.main, settings: ["ADMIN_NAME=chief", "ADMIN_PASSWORD=chief password"], scene)
+}
 
 fn enter(path: Str, name: Str) -> TestClient {
   as_user(name).with_login(anonymous().post(path, "name={name}&password={name}+password", :form))
@@ -8,8 +14,6 @@ fn enter(path: Str, name: Str) -> TestClient {
 
 pub fn sign_up(name: Str) -> TestClient { enter("/join", name) }
 pub fn log_in(name: Str) -> TestClient { enter("/login", name) }
-
-pub const admin_settings: [Str] = ["ADMIN_NAME=chief", "ADMIN_PASSWORD=chief password"]
 
 pub fn admin() -> TestClient { log_in("chief") }
 
@@ -20,4 +24,23 @@ pub fn upload(client: TestClient, name: Str, files: [(Text, Text)]) -> Reply {
   form = multipart.encode(parts) catch _ { panic("the test's form can't be sent") }
   client.with_header("content-type", form.content_type)
     .call_with_bytes("POST", "/bundles", form.body)
+}
+
+// Uploads a bundle with a file for each of `contents`, and returns its id.
+pub fn submit(client: TestClient, contents: [Text]) -> Text {
+  files = List.filled_by(contents.size, i => ("{i}.js", contents[i]))
+  upload(client, contents.join(", "), files).text_at("id")
+}
+
+pub fn judge(reviewer: TestClient, id: Str, ruling: Str) {
+  body = json.object().put("ruling", ruling).finish()
+  expect reviewer.put("/review/bundles/{id}/verdict", body).text_at("status") == ruling
+}
+
+pub fn undo_verdict(reviewer: TestClient, id: Str) {
+  expect reviewer.delete("/review/bundles/{id}/verdict").status() == 200
+}
+
+pub fn statuses(reviewer: TestClient, ids: [Text]) -> List<Text> {
+  ids.map(id => reviewer.get("/review/bundles/{id}").text_at("status"))
 }

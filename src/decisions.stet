@@ -2,6 +2,7 @@
 //
 // All that a verdict says about files is in its one row, so removing the row reverses all of it.
 import error
+import json { Json }
 import server/saved_state { Tx }
 import server/store
 import ./bundle { Digest }
@@ -14,6 +15,7 @@ pub type Reason = Text where it.size <= 2_000
 
 // Who made a decision, when and why.
 pub data Signoff { reviewer: Text, at: Moment, reason: Reason }
+pub Signoff is Json
 
 fn sign_off(tx: Tx, reason: Reason) -> Signoff {
   Signoff { reviewer: tx.user_id, at: tx.now, reason }

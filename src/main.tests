@@ -6,13 +6,9 @@ import server/scenarios {
   anonymous, count_files_containing, count_writes_containing, kill, start, wait,
 }
 import server/two_worlds
-import ./clients { admin, log_in, sign_up, upload }
+import ./clients { admin, log_in, sign_up, upload, with_server }
 
 with scenarios
-
-fn with_server(scenario: fn()) {
-  scenarios.run(main, settings: clients.admin_settings, scenario)
-}
 
 // The next tests find each route by themselves. If one can't make a request work, send it here.
 fn set_up_customer(name: Str) -> Customer {
@@ -22,7 +18,7 @@ fn set_up_customer(name: Str) -> Customer {
   Customer {
     people: [owner],
     staff: [admin()],
-    staff_only: ["/reviewers/*"],
+    staff_only: ["/review/*", "/reviewers/*"],
     leavers: [(spare, spare.new_request("POST", "/logout", ""))],
   }
 }
@@ -151,6 +147,11 @@ test "only an admin appoints and dismisses reviewers" {
 
     friend = anonymous().post("/join", "name=bo&password=bo+password", :form).text_at("id")
     expect rae.put("/reviewers/{friend}", "").status() == 403
+    id = clients.submit(log_in("bo"), ["script"])
+    clients.judge(rae, id, "condemned")
+
     expect admin().delete(path).status() == 204
+    expect rae.delete("/review/bundles/{id}/verdict").status() == 403
+    expect clients.statuses(admin(), [id]) == ["condemned"]
   })
 }

@@ -1,0 +1,59 @@
+// What reviewers are shown about a bundle and its files.
+import json { Json }
+import ./bundle { Bundle, Digest, Entry }
+import ./decisions { Decisions, Signoff }
+import ./quarantine { Status }
+import ./weights { Weight }
+
+const max_sources_shown = 10
+
+pub data FileReport is Json {
+  digest: Digest,
+  weight: Weight,
+  trusted: Signoff?,
+  advertisers_when_condemned: Int?,
+  cleared_bundles: Int,
+  condemned_bundles: Int,
+  sources: List<Text>,  // Some of those bundles' ids, starting with the one that sets the weight.
+}
+
+pub fn on_file(decided: Decisions, digest: Digest) -> FileReport {
+  facts = decided.facts_about(digest)
+  sources = decided.verdicts.all_by(it => it.condemned_by_rarity).under(digest)
+  FileReport {
+    digest,
+    weight: weights.weight(facts),
+    trusted: decided.trusted.get(digest),
+    advertisers_when_condemned: facts.advertisers_when_condemned,
+    cleared_bundles: facts.cleared_bundles,
+    condemned_bundles: decided.verdicts.count_by(it => it.condemned, digest),
+    sources: sources.limit(max_sources_shown).keys(),
+  }
+}
+
+pub data BundleReport is Json {
+  id: Text,
+  advertiser: Text,
+  name: Text,
+  uploaded_at: Moment,
+  status: Status,
+  score: Int,
+  verdict: Signoff?,
+  files: List<Entry>,
+  evidence: List<FileReport>,  // The files that add to the score, heaviest first.
+}
+
+pub fn on_bundle(decided: Decisions, id: Str, row: Bundle) -> BundleReport {
+  reports = row.digests().map(digest => on_file(decided, digest))
+  BundleReport {
+    id,
+    advertiser: row.advertiser,
+    name: row.name,
+    uploaded_at: row.uploaded_at,
+    status: quarantine.status(decided, id, row),
+    score: quarantine.score(decided, row),
+    verdict: decided.verdicts.get(id)?.signoff,
+    files: row.entries,
+    evidence: reports.filter(file => file.weight > 0).sorted_by(file => -file.weight),
+  }
+}
