@@ -8,6 +8,7 @@ import server/verbs { Verbs }
 import ./bundle { Bundle, Entry }
 import ./downloads
 import ./paging { PageQuery }
+import ./quarantine { Status }
 import ./state { State, database }
 import ./upload_form
 
@@ -22,10 +23,18 @@ pub fn add_routes(edit router: http.Router<Text>) {
   })
 }
 
-data OwnBundle is Json { id: Text, name: Text, uploaded_at: Moment, files: List<Entry> }
+// This has no score or evidence, which would tell a deceptive advertiser what to change.
+data OwnBundle is Json {
+  id: Text,
+  name: Text,
+  uploaded_at: Moment,
+  status: Status,
+  files: List<Entry>,
+}
 
-fn own_bundle(id: Str, row: Bundle) -> OwnBundle {
-  OwnBundle { id, name: row.name, uploaded_at: row.uploaded_at, files: row.entries }
+fn own_bundle(state: State, id: Str, row: Bundle) -> OwnBundle {
+  status = quarantine.status(state.decisions, id, row)
+  OwnBundle { id, name: row.name, uploaded_at: row.uploaded_at, status, files: row.entries }
 }
 
 // Someone else's bundle gets 404, as if it didn't exist.
@@ -45,7 +54,7 @@ fn upload(caller: SignedIn<Text>, request: Request, form: multipart.Form) -> Res
   attachments.create_many(caller, caller.id, folder, contents, database, (state, tx, files) => {
     for file in files { state.catalog.add_file(file) }
     added = state.catalog.add_bundle(edit tx, sent.name, sent.entries)
-    http.json_of(if added.is_new { 201 } else { 200 }, own_bundle(added.id, added.bundle))
+    http.json_of(if added.is_new { 201 } else { 200 }, own_bundle(state, added.id, added.bundle))
   })
 }
 
@@ -54,13 +63,13 @@ data OwnBundles is Json { bundles: List<OwnBundle>, next: Text? }
 fn list(caller: SignedIn<Text>, request: Request, query: PageQuery) -> OwnBundles {
   database.read(request, state => {
     rows = state.catalog.bundles.all_with_key(it => it.advertiser, caller.id).reversed()
-    page = rows.page(query.from, query.limit, (id, row) => own_bundle(id, row))
+    page = rows.page(query.from, query.limit, (id, row) => own_bundle(state, id, row))
     OwnBundles { bundles: page.items, next: page.next }
   })
 }
 
 fn show(caller: SignedIn<Text>, request: Request, id: Str) -> OwnBundle {
-  database.read(request, state => own_bundle(id, find_own(state, caller, id)))
+  database.read(request, state => own_bundle(state, id, find_own(state, caller, id)))
 }
 
 fn download(

@@ -13,12 +13,14 @@ import ./accounts
 import ./advertising
 import ./reviewing
 import ./roles
+import ./serving
 import ./state { database }
 
 fn add_routes(edit router: http.Router<Text>) {
   accounts.add_routes(edit router)
   advertising.add_routes(edit router)
   reviewing.add_routes(edit router)
+  serving.add_routes(edit router)
   router.health("/healthz", () => true)
 }
 

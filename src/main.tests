@@ -15,6 +15,7 @@ fn set_up_customer(name: Str) -> Customer {
   (owner, spare) = (sign_up(name), log_in(name))
   id = upload(owner, "{name} sale", [("{name}.js", "script of {name}")]).text_at("id")
   _ = owner.get("/bundles/{id}/files/{name}.js")
+  _ = owner.get("/ads/{id}/files/{name}.js")
   Customer {
     people: [owner],
     staff: [admin()],
@@ -25,7 +26,10 @@ fn set_up_customer(name: Str) -> Customer {
 
 test "each route keeps advertisers apart" {
   set_time_limit(5m)
-  access_test.run(with_server, set_up_customer)
+  access_test.run(with_server, set_up_customer, [
+    :shared_input("GET /ads/:id", "id"),
+    :shared_input("GET /ads/:id/files/*", "id"),
+  ])
 }
 
 test "no sequence of requests breaks a rule" (seed: request_search.Seed) {
@@ -119,10 +123,11 @@ test "a picture keeps its type, and a page can't run as part of this site" {
   })
 }
 
-test "nobody else can tell that Ann has uploaded a bundle" {
+test "nobody else can tell that Ann has a held bundle" {
+  set_time_limit(5m)
   two_worlds.run(with_server, worlds => {
     (ann, bo) = (sign_up("ann"), sign_up("bo"))
-    _ = upload(bo, "same", [("a.js", "script")])
+    clients.judge(admin(), clients.submit(bo, ["script"]), "condemned")
     _ = worlds.secretly(owner: ann, outsiders: [bo, anonymous()], () => upload(ann, "sale", [
       ("a.js", "script"),
     ]))

@@ -1,0 +1,79 @@
+import tasks
+import server/scenarios { anonymous }
+import ./clients { admin, judge, sign_up, submit, undo_verdict, with_server }
+
+with scenarios
+
+fn is_served(id: Str) -> Bool {
+  status = anonymous().get("/ads/{id}").status()
+  expect status is 200 | 404
+  expect anonymous().get("/ads/{id}/files/0.js").status() == status
+  status == 200
+}
+
+test "an ad is served unless it's held or condemned" {
+  with_server(() => {
+    (ann, rae) = (sign_up("ann"), admin())
+    ids = List.filled_by(3, i => submit(ann, ["trick", "picture {i}"]))
+    expect ids.map(is_served) == [true, true, true]
+
+    judge(rae, ids[0], "condemned")
+    expect ids.map(is_served) == [false, false, false]
+    judge(rae, ids[1], "cleared")
+    expect ids.map(is_served) == [false, true, false]
+    undo_verdict(rae, ids[0])
+    expect ids.map(is_served) == [true, true, true]
+  })
+}
+
+test "no cache may keep an ad, since it would outlive a hold" {
+  with_server(() => {
+    id = submit(sign_up("ann"), ["script"])
+    for path in ["/ads/{id}", "/ads/{id}/files/0.js"] {
+      expect anonymous().get(path).header("cache-control").contains("no-store")
+    }
+  })
+}
+
+test "an advertiser is told of a hold, but not of the evidence" {
+  with_server(() => {
+    (ann, bo) = (sign_up("ann"), sign_up("bo"))
+    (original, related) = (submit(ann, ["trick"]), submit(bo, ["trick", "picture"]))
+    earlier = bo.get("/bundles/{related}").body
+    judge(admin(), original, "condemned")
+    expect earlier.contains("unreviewed")
+    expect bo.get("/bundles/{related}").body == earlier.replace("unreviewed", "held")
+  })
+}
+
+test "a banned ad can't free itself by returning under many accounts" {
+  with_server(() => {
+    judge(admin(), submit(sign_up("ann"), ["trick"]), "condemned")
+    comebacks = List.filled_by(20, i => submit(sign_up("alias{i}"), ["trick"]))
+    expect not comebacks.any(is_served)
+  })
+}
+
+test "copies that arrive while the verdict is being given are held" {
+  with_server(() => {
+    (people, rae) = ([sign_up("ann"), sign_up("bo")], admin())
+    original = submit(people[0], ["trick"])
+    ids = simulate(only: [], () => tasks.map_index(3, i => {
+      if i < people.size { return submit(people[i], ["trick", "picture"]) }
+      judge(rae, original, "condemned")
+      copy original
+    }))
+
+    expect not ids.any(is_served)
+  })
+}
+
+test "whatever fails, a verdict and its holds take effect together" {
+  with_server(() => {
+    (ann, rae) = (sign_up("ann"), admin())
+    (original, related) = (submit(ann, ["trick"]), submit(ann, ["trick", "picture"]))
+    reply = simulate(() => rae.put("/review/bundles/{original}/verdict", `{"ruling":"condemned"}`))
+    expect is_served(related) == is_served(original)
+    if reply.end is :status(200) { expect not is_served(original) }
+  })
+}
