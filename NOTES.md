@@ -30,3 +30,4 @@
   it and giving it again counts them afresh. Only the standing verdict is kept.
 - A bundle whose verdict is reversed is scored like any other, so it may be held. Reversing when
   there's no verdict succeeds and changes nothing.
+- A file can be trusted before anyone has uploaded it.

@@ -37,7 +37,7 @@ pub fn main() {
   http_config = http.Config {
     max_body: 65_536,
     staff_role: roles.reviewer,
-    logged_params: ["id"],  // The log shows each write's :id, so it mustn't be a secret.
+    logged_params: ["id", "digest"],  // The log shows these for each write.
   }
 
   // Check the settings first, since opening the data may upgrade it, and that can't be undone.

@@ -6,6 +6,7 @@ import server/scenarios {
   anonymous, count_files_containing, count_writes_containing, kill, start, wait,
 }
 import server/two_worlds
+import ./bundle
 import ./clients { admin, log_in, sign_up, upload, with_server }
 
 with scenarios
@@ -16,6 +17,7 @@ fn set_up_customer(name: Str) -> Customer {
   id = upload(owner, "{name} sale", [("{name}.js", "script of {name}")]).text_at("id")
   _ = owner.get("/bundles/{id}/files/{name}.js")
   _ = owner.get("/ads/{id}/files/{name}.js")
+  _ = admin().put("/review/trusted/{bundle.digest_of(name)}", `{}`)
   Customer {
     people: [owner],
     staff: [admin()],

@@ -3,9 +3,11 @@ import error
 import json { Json }
 import server/http { Request, Response, Staff }
 import server/verbs { Verbs }
+import ./bundle { Digest }
 import ./decisions { Reason, Ruling }
 import ./downloads
-import ./evidence { BundleReport }
+import ./evidence { BundleReport, FileReport }
+import ./paging { PageQuery }
 import ./state { State, database }
 
 pub fn add_routes(edit router: http.Router<Text>) {
@@ -13,6 +15,10 @@ pub fn add_routes(edit router: http.Router<Text>) {
   router.stream("GET /review/bundles/:id/files/*", download)
   router.write("PUT /review/bundles/:id/verdict", give_verdict)
   router.write("DELETE /review/bundles/:id/verdict", reverse_verdict)
+  router.read("GET /review/files/:digest", show_file)
+  router.read("GET /review/trusted", list_trusted)
+  router.write("PUT /review/trusted/:digest", trust)
+  router.write("DELETE /review/trusted/:digest", stop_trusting)
 }
 
 fn bundle_report(state: State, id: Str) -> BundleReport {
@@ -42,5 +48,37 @@ fn reverse_verdict(caller: Staff<Text>, request: Request, id: Str) -> Response {
   database.write(request, caller, (state, _) => {
     state.decisions.reverse_verdict(id)
     http.json_of(200, bundle_report(state, id))
+  })
+}
+
+fn show_file(_: Staff<Text>, request: Request, digest: Digest) -> FileReport {
+  database.read(request, state => evidence.on_file(state.decisions, digest))
+}
+
+data TrustedFiles is Json { files: List<FileReport>, next: Text? }
+
+fn list_trusted(_: Staff<Text>, request: Request, query: PageQuery) -> TrustedFiles {
+  database.read(request, state => {
+    rows = state.decisions.trusted.all()
+    page =
+      rows.page(query.from, query.limit, (digest, _) => evidence.on_file(state.decisions, digest))
+    TrustedFiles { files: page.items, next: page.next }
+  })
+}
+
+data NewTrust is Json { reason: Reason = "" }
+
+// The file needn't be stored yet, so a library's release can be trusted before any ad uses it.
+fn trust(caller: Staff<Text>, request: Request, digest: Digest, given: NewTrust) -> Response {
+  database.write(request, caller, (state, tx) => {
+    state.decisions.trust(tx, digest, given.reason)
+    http.json_of(200, evidence.on_file(state.decisions, digest))
+  })
+}
+
+fn stop_trusting(caller: Staff<Text>, request: Request, digest: Digest) -> Response {
+  database.write(request, caller, (state, _) => {
+    state.decisions.stop_trusting(digest)
+    http.json_of(200, evidence.on_file(state.decisions, digest))
   })
 }

@@ -69,3 +69,27 @@ test "a verdict needs a bundle and a ruling, and keeps its reason" {
     expect rae.put(path, `{"ruling":"cleared","reason":"fine"}`).text_at("verdict.reason") == "fine"
   })
 }
+
+test "a trusted file doesn't count, for as long as it's trusted" {
+  with_server(() => {
+    (ann, rae) = (sign_up("ann"), admin())
+    library = bundle.digest_of("library")
+    expect rae.put("/review/trusted/{library}", `{"reason":"a common player"}`).status() == 200
+    expect rae.get("/review/trusted").text_at("files.0.trusted.reason") == "a common player"
+
+    judge(rae, submit(ann, ["library", "trick"]), "condemned")
+    others = [submit(ann, ["library", "shoes"]), submit(ann, ["library", "trick", "shoes"])]
+    expect statuses(rae, others) == ["unreviewed", "held"]
+    expect rae.get("/review/bundles/{others[1]}").int_at("evidence.size") == 1
+    expect rae.get("/review/files/{library}").int_at("weight") == 0
+
+    expect rae.delete("/review/trusted/{library}").int_at("weight") == 100
+    expect statuses(rae, others) == ["held", "held"]
+    expect rae.get("/review/trusted").int_at("files.size") == 0
+
+    expect ann.put("/review/trusted/{library}", `{}`).status() == 403
+    expect rae.put("/review/trusted/{library.upper_ascii()}", `{}`).status() == 404
+    expect rae.put("/review/trusted/{library}", `{}`).status() == 200
+    expect statuses(rae, others) == ["unreviewed", "held"]
+  })
+}
