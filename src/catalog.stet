@@ -8,12 +8,17 @@ import ./bundle { Bundle, Digest, Entry, Name }
 // Bundles that repeat stored files use no disk quota, but they do use memory.
 const max_entries_per_advertiser = 100_000
 
-pub data BundleIndexes { advertiser: store.Index<Text>, name: store.Index<(Text, Text)> }
+pub data BundleIndexes {
+  advertiser: store.Index<Text>,
+  name: store.Index<(Text, Text)>,
+  file: store.Index<Digest>,
+}
 
 pub BundleIndexes is store.Indexes<Text, Bundle> {
   fn add_keys(edit self, _id: Text, row: Bundle) {
     @advertiser.add_amount(row.advertiser, row.entries.size)
     @name.add_unique((row.advertiser, row.name))
+    for digest in row.digests() { @file.add(digest) }
   }
 }
 

@@ -44,3 +44,13 @@ pub fn undo_verdict(reviewer: TestClient, id: Str) {
 pub fn statuses(reviewer: TestClient, ids: [Text]) -> List<Text> {
   ids.map(id => reviewer.get("/review/bundles/{id}").text_at("status"))
 }
+
+// Returns the ids on all the pages of a list. `path` has to have a "?".
+pub fn listed_ids(client: TestClient, path: Str) -> List<Text> {
+  var ids = List<Text>(), cursor: Text = ""
+  loop {
+    page = json.parse(client.get("{path}&from={cursor}").body)
+    for listed in page.at("bundles").items() { ids.push(listed.at("id").text()) }
+    cursor = page.at("next").opt_text() else return ids
+  }
+}

@@ -11,6 +11,7 @@ import server/members
 import server/saved_state
 import ./accounts
 import ./advertising
+import ./queue
 import ./reviewing
 import ./roles
 import ./serving
@@ -19,6 +20,7 @@ import ./state { database }
 fn add_routes(edit router: http.Router<Text>) {
   accounts.add_routes(edit router)
   advertising.add_routes(edit router)
+  queue.add_routes(edit router)
   reviewing.add_routes(edit router)
   serving.add_routes(edit router)
   router.health("/healthz", () => true)

@@ -1,0 +1,121 @@
+// The routes by which reviewers find the bundles to look at.
+import error
+import json { Json }
+import server/http { Request, Staff }
+import server/verbs { Verbs }
+import ./bundle { Digest }
+import ./evidence { BundleReport }
+import ./paging { PageSize }
+import ./quarantine { Status }
+import ./state { State, database }
+import ./weights
+
+pub fn add_routes(edit router: http.Router<Text>) {
+  router.read("GET /review/queue", list_queue)
+  router.read("GET /review/bundles", list_bundles)
+}
+
+data Reports is Json { bundles: List<BundleReport>, next: Text? }
+
+data Suspect { id: Text, score: Size }
+
+// The highest score comes first, and then the oldest bundle.
+fn Suspect.rank(self) -> (Int, Str) { (-@score, @id) }
+
+fn Suspect.cursor(self) -> Text { "{@score}-{@id}" }
+
+fn parse_cursor(cursor: Str) -> Suspect? {
+  (score, id) = cursor.cut('-')
+  Suspect { id: try id, score: try Size.of(try score.to_int()) }
+}
+
+// Returns the bundles that have no verdict and a score of `min_score` or more. It adds up the same
+// weights as `quarantine.score`, but starts from the condemned files, so unrelated bundles cost
+// nothing.
+fn find_suspects(state: State, min_score: MinScore) -> List<Suspect> {
+  var condemned_files = Set<Digest>(), scores = Map<Text, Size>()
+  for row in state.decisions.verdicts.all_by(it => it.condemned) {
+    condemned_files.add(row.walk_key())
+  }
+
+  for digest in condemned_files {
+    weight = weights.weight(state.decisions.facts_about(digest))
+    if weight == 0 { continue }
+    for row in state.catalog.bundles.all_with_key(it => it.file, digest) {
+      scores.get_or_insert(row.key(), 0) += weight
+    }
+  }
+
+  var suspects = List<Suspect>()
+  for id, score in scores {
+    if score >= min_score and not state.decisions.verdicts.has(id) {
+      suspects.push(Suspect { id, score })
+    }
+  }
+
+  suspects
+}
+
+// Returns the ids of the bundles that share a file of any weight with this one.
+fn related_ids(state: State, id: Str) -> Set<Text> {
+  var related = Set<Text>()
+  for digest in error.found(state.catalog.bundles.get(id)).digests() {
+    if weights.weight(state.decisions.facts_about(digest)) == 0 { continue }
+    related.extend(state.catalog.bundles.all_with_key(it => it.file, digest).keys())
+  }
+
+  related
+}
+
+type MinScore = Int where it >= 1
+
+data QueueQuery is http.Query {
+  min_score: MinScore = weights.hold_threshold,
+  related_to: Text?,
+  from: Text?,
+  limit: PageSize = paging.default_size,
+}
+
+fn list_queue(_: Staff<Text>, request: Request, query: QueueQuery) -> Reports {
+  database.read(request, state => {
+    var suspects = find_suspects(state, query.min_score)
+    if query.related_to is some(id) {
+      related = related_ids(state, id)
+      suspects.retain(suspect => related.has(suspect.id))
+    }
+
+    if query.from is some(cursor) {
+      last_seen = error.check_field("from", parse_cursor(cursor), "isn't a page's `next`")
+      suspects.retain(suspect => suspect.rank() > last_seen.rank())
+    }
+
+    suspects.sort_by(suspect => suspect.rank())
+    bundles = suspects.first_items(query.limit).map(suspect => {
+      row = state.catalog.bundles.get(suspect.id) else panic("a suspect is a stored bundle")
+      evidence.on_bundle(state.decisions, suspect.id, row)
+    })
+
+    next = if suspects.size > query.limit { some(suspects[query.limit - 1].cursor()) } else { none }
+    Reports { bundles, next }
+  })
+}
+
+data BundleQuery is http.Query {
+  status: Status?,
+  from: Text = "",
+  limit: PageSize = paging.default_size,
+}
+
+fn list_bundles(_: Staff<Text>, request: Request, query: BundleQuery) -> Reports {
+  database.read(request, state => {
+    page = state.catalog.bundles.all().reversed().page(query.from, query.limit, (id, row) => {
+      if query.status is some(wanted) and quarantine.status(state.decisions, id, row) != wanted {
+        return none
+      }
+
+      some(evidence.on_bundle(state.decisions, id, row))
+    })
+
+    Reports { bundles: page.items, next: page.next }
+  })
+}
