@@ -6,7 +6,7 @@ import ./clients { admin, judge, listed_ids, sign_up, undo_verdict, upload, with
 
 type Person = ann | bo | cy
 type File = a | b | c | d
-type Files = List<File> where 1 <= it.size <= 3
+type Files = [File; 3]  // They may repeat.
 
 // A number picks one of the ads so far.
 type Action =
@@ -114,12 +114,12 @@ fn Model.expect_server_agrees(self, reviewer: TestClient) {
 
 // Enough ads share a file here that a few clearances take it across the threshold.
 const opening: List<Action> = [
-  :upload(:ann, [:a, :b]),
-  :upload(:ann, [:a]),
+  :upload(:ann, [:a, :a, :b]),
+  :upload(:ann, [:a; 3]),
   :condemn(0),
-  :upload(:bo, [:a, :c]),
-  :upload(:cy, [:a, :d]),
-  :upload(:cy, [:a]),
+  :upload(:bo, [:a, :a, :c]),
+  :upload(:cy, [:a, :a, :d]),
+  :upload(:cy, [:a; 3]),
   :clear(4),
 ]
 
