@@ -1,4 +1,5 @@
 // What reviewers are shown about a bundle and its files.
+import format { Flat }
 import json { Json }
 import ./bundle { Bundle, Digest, Entry }
 import ./decisions { Decisions, Signoff }
@@ -31,13 +32,28 @@ pub fn on_file(decided: Decisions, digest: Digest) -> FileReport {
   }
 }
 
-pub data BundleReport is Json {
+pub data Summary is Json {
   id: Text,
   advertiser: Text,
   name: Text,
   uploaded_at: Moment,
   status: Status,
   score: Int,
+}
+
+pub fn summary(decided: Decisions, id: Str, row: Bundle) -> Summary {
+  Summary {
+    id,
+    advertiser: row.advertiser,
+    name: row.name,
+    uploaded_at: row.uploaded_at,
+    status: quarantine.status(decided, id, row),
+    score: quarantine.score(decided, row),
+  }
+}
+
+pub data BundleReport is Json {
+  summary: Flat<Summary>,
   verdict: Signoff?,
   files: List<Entry>,
   evidence: List<FileReport>,  // The files that add to the score, heaviest first.
@@ -46,12 +62,7 @@ pub data BundleReport is Json {
 pub fn on_bundle(decided: Decisions, id: Str, row: Bundle) -> BundleReport {
   reports = row.digests().map(digest => on_file(decided, digest))
   BundleReport {
-    id,
-    advertiser: row.advertiser,
-    name: row.name,
-    uploaded_at: row.uploaded_at,
-    status: quarantine.status(decided, id, row),
-    score: quarantine.score(decided, row),
+    summary: Flat(summary(decided, id, row)),
     verdict: decided.verdicts.get(id)?.signoff,
     files: row.entries,
     evidence: reports.filter(file => file.weight > 0).sorted_by(file => -file.weight),

@@ -4,7 +4,7 @@ import json { Json }
 import server/http { Request, Staff }
 import server/verbs { Verbs }
 import ./bundle { Digest }
-import ./evidence { BundleReport }
+import ./evidence { Summary }
 import ./paging { PageSize }
 import ./quarantine { Status }
 import ./state { State, database }
@@ -15,7 +15,7 @@ pub fn add_routes(edit router: http.Router<Text>) {
   router.read("GET /review/bundles", list_bundles)
 }
 
-data Reports is Json { bundles: List<BundleReport>, next: Text? }
+data Summaries is Json { bundles: List<Summary>, next: Text? }
 
 data Suspect { id: Text, score: Size }
 
@@ -76,7 +76,7 @@ data QueueQuery is http.Query {
   limit: PageSize = paging.default_size,
 }
 
-fn list_queue(_: Staff<Text>, request: Request, query: QueueQuery) -> Reports {
+fn list_queue(_: Staff<Text>, request: Request, query: QueueQuery) -> Summaries {
   database.read(request, state => {
     var suspects = find_suspects(state, query.min_score)
     if query.related_to is some(id) {
@@ -92,11 +92,11 @@ fn list_queue(_: Staff<Text>, request: Request, query: QueueQuery) -> Reports {
     suspects.sort_by(suspect => suspect.rank())
     bundles = suspects.first_items(query.limit).map(suspect => {
       row = state.catalog.bundles.get(suspect.id) else panic("a suspect is a stored bundle")
-      evidence.on_bundle(state.decisions, suspect.id, row)
+      evidence.summary(state.decisions, suspect.id, row)
     })
 
     next = if suspects.size > query.limit { some(suspects[query.limit - 1].cursor()) } else { none }
-    Reports { bundles, next }
+    Summaries { bundles, next }
   })
 }
 
@@ -106,16 +106,16 @@ data BundleQuery is http.Query {
   limit: PageSize = paging.default_size,
 }
 
-fn list_bundles(_: Staff<Text>, request: Request, query: BundleQuery) -> Reports {
+fn list_bundles(_: Staff<Text>, request: Request, query: BundleQuery) -> Summaries {
   database.read(request, state => {
     page = state.catalog.bundles.all().reversed().page(query.from, query.limit, (id, row) => {
       if query.status is some(wanted) and quarantine.status(state.decisions, id, row) != wanted {
         return none
       }
 
-      some(evidence.on_bundle(state.decisions, id, row))
+      some(evidence.summary(state.decisions, id, row))
     })
 
-    Reports { bundles: page.items, next: page.next }
+    Summaries { bundles: page.items, next: page.next }
   })
 }
