@@ -32,4 +32,11 @@ pub data Entry { path: FilePath, digest: Digest, size: Size }
 pub data Bundle { advertiser: Text, name: Name, uploaded_at: Moment, entries: List<Entry> }
 
 // Each distinct file once, however many paths it's at.
-pub fn Bundle.digests(self) -> List<Digest> { Set.of(@entries.map(entry => entry.digest)).keys() }
+pub fn Bundle.digests(self) -> List<Digest> {
+  claim every entry in @entries { result.has(entry.digest) }
+  claim every digest in result {
+    any entry in @entries { entry.digest == digest }
+  }
+
+  Set.of(@entries.map(entry => entry.digest)).keys()
+}

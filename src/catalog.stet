@@ -37,7 +37,8 @@ pub fn Catalog.advertisers_with(self, digest: Digest) -> Int { @uploaders.count_
 
 // If the same content is already stored, no row takes this copy, so the library deletes it.
 pub fn Catalog.add_file(edit self, file: attachments.File) {
-  if not @files.has(file.sha256) { @files.insert(file.sha256, file) }
+  digest = Digest(file.sha256)
+  if not @files.has(digest) { @files.insert(digest, file) }
 }
 
 pub data Added { id: Text, bundle: Bundle, is_new: Bool }

@@ -27,6 +27,10 @@ pub data JudgedFile { digest: Digest, advertisers: AdvertiserCount }
 
 pub data Verdict { ruling: Ruling, signoff: Signoff, files: List<JudgedFile> }
 
+spec fn Verdict.condemns(self, digest: Digest) -> Bool {
+  @ruling is :condemned and any file in @files { file.digest == digest }
+}
+
 pub data VerdictIndexes {
   condemned: store.Index<Digest>,
   cleared: store.Index<Digest>,
@@ -35,6 +39,10 @@ pub data VerdictIndexes {
 
 pub VerdictIndexes is store.Indexes<Text, Verdict> {
   fn add_keys(edit self, _id: Text, verdict: Verdict) {
+    claim every digest: Digest {
+      @condemned.has(digest) == ((old @condemned).has(digest) or verdict.condemns(digest))
+    }
+
     for file in verdict.files {
       match verdict.ruling {
         :condemned => {
@@ -66,6 +74,10 @@ pub fn Decisions.judge(
   ruling: Ruling,
   reason: Reason,
 ) {
+  claim succeeds == (uploads.bundles.row(id) is not none)
+  claim if succeeds { @verdicts.row(id)?.ruling == ruling }
+  claim @verdicts.differs_only_at(old @verdicts, id) and identical(@trusted, old @trusted)
+
   judged = error.found(uploads.bundles.get(id))
 
   // Repeating a ruling keeps its counts, or it would release the copies that have come since.
@@ -79,7 +91,12 @@ pub fn Decisions.judge(
   @verdicts.put(id, Verdict { ruling, signoff: sign_off(tx, reason), files })
 }
 
-pub fn Decisions.reverse_verdict(edit self, id: Str) { @verdicts.remove(id) }
+pub fn Decisions.reverse_verdict(edit self, id: Str) {
+  claim @verdicts.row(id) is none
+  claim @verdicts.differs_only_at(old @verdicts, id) and identical(@trusted, old @trusted)
+
+  @verdicts.remove(id)
+}
 
 pub fn Decisions.trust(edit self, tx: Tx, digest: Digest, reason: Reason) {
   @trusted.put(digest, sign_off(tx, reason))
@@ -91,7 +108,16 @@ pub fn Decisions.ruling_on(self, id: Str) -> Ruling? {
   @verdicts.read(id, verdict => verdict.ruling)
 }
 
+pub spec fn Decisions.condemns(self, digest: Digest) -> Bool {
+  any id: Text {
+    @verdicts.row(id) is some(verdict) and verdict.condemns(digest)
+  }
+}
+
 pub fn Decisions.facts_about(self, digest: Digest) -> FileFacts {
+  claim result.is_trusted == (@trusted.row(digest) is not none)
+  claim (result.advertisers_when_condemned is not none) == @condemns(digest)
+
   FileFacts {
     is_trusted: @trusted.has(digest),
     cleared_bundles: @verdicts.count_by(it => it.cleared, digest),

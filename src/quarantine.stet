@@ -3,7 +3,7 @@
 // A hold is never saved. It's worked out from the reviewers' standing decisions each time, so it
 // can't outlive its evidence or become evidence itself, and a verdict takes the same time to save
 // however many bundles it affects.
-import ./bundle { Bundle }
+import ./bundle { Bundle, Digest }
 import ./decisions { Decisions }
 import ./weights { hold_threshold, weight }
 
@@ -14,13 +14,34 @@ pub table Status | is_served: Bool {
   condemned      | false
 }
 
+spec fn may_count(decided: Decisions, digest: Digest) -> Bool {
+  decided.condemns(digest) and decided.trusted.row(digest) is none
+}
+
 // This is a sum and not a share of the bundle, so padding a bundle with other files doesn't help
 // it.
 pub fn score(decided: Decisions, scored: Bundle) -> Int {
+  claim result == scored.digests().sum(digest => {
+    if may_count(decided, digest) { Int(weight(decided.facts_about(digest))) } else { 0 }
+  })
+
+  claim every entry in scored.entries { result >= weight(decided.facts_about(entry.digest)) }
+  claim if result > 0 {
+    any entry in scored.entries { may_count(decided, entry.digest) }
+  }
+
   scored.digests().sum(digest => Int(weight(decided.facts_about(digest))))
 }
 
 pub fn status(decided: Decisions, id: Str, scored: Bundle) -> Status {
+  // A hold takes an untrusted file from a condemned bundle, whatever else is held.
+  claim if result is :held {
+    any entry in scored.entries { may_count(decided, entry.digest) }
+  }
+
+  claim (result is :held) == (decided.verdicts.row(id) is none and score(decided, scored) >= 50)
+  claim (result is :condemned) == (decided.verdicts.row(id)?.ruling is some(:condemned))
+
   match decided.ruling_on(id) {
     some(:condemned) => :condemned
     some(:cleared) => :cleared

@@ -15,6 +15,10 @@ pub fn add_routes(edit router: http.Router<Text>) {
 
 // A held or condemned ad gets 404, as if it didn't exist.
 fn find_served(state: State, id: Str) -> Bundle {
+  claim succeeds
+    == (state.catalog.bundles.row(id) is some(row)
+      and quarantine.status(state.decisions, id, row) is not :held | :condemned)
+
   ad = error.found(state.catalog.bundles.get(id))
   if not quarantine.status(state.decisions, id, ad).is_served { fail error.not_found() }
   ad
