@@ -8,7 +8,9 @@ import web
 
 data Login is Json { name: Text, password: Text }
 data Session is Json { token: Text }
-data Bundle is Json { id: Text }
+data Bundle is Json { id: Text, status: Text }
+data Suspect is Json { id: Text, score: Int }
+data Queue is Json { bundles: List<Suspect> }
 
 const file_count = 200
 const file_size = 51_900  // With the form's headers, that's just under 10 MiB in all.
@@ -16,7 +18,17 @@ const file_size = 51_900  // With the form's headers, that's just under 10 MiB i
 // Starts the server, and waits until it says that it's ready.
 fn start() -> exec.Child {
   program = settings.program("PROGRAM") else panic("PROGRAM isn't set")
-  options = exec.Start { output: :pipe, error: :inherit, overrides: exec.any_environment() }
+  admin: List<exec.EnvVar> = [
+    exec.EnvVar { name: "ADMIN_NAME", value: "chief" },
+    exec.EnvVar { name: "ADMIN_PASSWORD", value: "a long password" },
+  ]
+  options = exec.Start {
+    settings: admin,
+    output: :pipe,
+    error: :inherit,
+    overrides: exec.any_environment(),
+  }
+
   :started(server) = exec.start(program, options) else panic("the server didn't start")
   if Exec.stream(server, :output)?.next() is none { panic("the server didn't start") }
   server
@@ -44,14 +56,26 @@ fn upload_largest(client: web.Client) -> Bundle {
 fn main() {
   url = settings.url("URL") else panic("URL isn't set")
   var server = start()
-  ann = enter(url, "/join", "ann")
+  (ann, bo) = (enter(url, "/join", "ann"), enter(url, "/join", "bo"))
+  reviewer = enter(url, "/login", "chief")
   original = upload_largest(ann)
+  verdict: Url = "/review/bundles/{original.id}/verdict"
+  _ = reviewer.request(verdict, web.Request {
+    method: "PUT",
+    body: :json(`{"ruling":"condemned"}`),
+  })
+
+  comeback = upload_largest(bo)
+  if comeback.status != "held" { panic("the copy isn't held") }
 
   _ = exec.stop(server, :kill, 0s)
   server = start()
-  if upload_largest(ann) != original { panic("the bundle is lost") }
+  queue = reviewer.get_json<Queue>("/review/queue").bundles
+  if queue != [Suspect { id: comeback.id, score: 100 * file_count }] { panic("the hold is lost") }
+
+  _ = reviewer.request(verdict, web.Request { method: "DELETE" })
   for number in 0..file_count {
-    file = ann.get("/bundles/{original.id}/files/{path_of(number)}")
+    file = bo.get("/ads/{comeback.id}/files/{path_of(number)}")
     if file.body != content_of(number).bytes { panic("a file came back changed") }
   }
 
