@@ -7,6 +7,7 @@
   are held only if they share enough files. Limiting who may open an account would close that gap.
 - **Should new evidence reopen a cleared bundle?** Here it doesn't: a reviewer's verdict stands until
   a reviewer changes it.
+- **May an ad run before anyone has reviewed it?** Here it may, unless it's held.
 - **Are the weights right?** The spec gives no numbers. Those in README.md are a guess that hasn't
   been tried on real ads.
 
@@ -31,3 +32,5 @@
 - A bundle whose verdict is reversed is scored like any other, so it may be held. Reversing when
   there's no verdict succeeds and changes nothing.
 - A file can be trusted before anyone has uploaded it.
+- A download that began before a hold runs to its end.
+- A decision can reorder the queue, so a bundle may repeat or be skipped between its pages.
