@@ -33,6 +33,7 @@ pub data Bundle { advertiser: Text, name: Name, uploaded_at: Moment, entries: Li
 
 // Each distinct file once, however many paths it's at.
 pub fn Bundle.digests(self) -> List<Digest> {
+  claim result.all_distinct(digest => digest)
   claim every entry in @entries { result.has(entry.digest) }
   claim every digest in result {
     any entry in @entries { entry.digest == digest }

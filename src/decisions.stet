@@ -99,10 +99,18 @@ pub fn Decisions.reverse_verdict(edit self, id: Str) {
 }
 
 pub fn Decisions.trust(edit self, tx: Tx, digest: Digest, reason: Reason) {
+  claim @trusted.row(digest) == Signoff { reviewer: tx.user_id, at: tx.now, reason }
+  claim @trusted.differs_only_at(old @trusted, digest) and identical(@verdicts, old @verdicts)
+
   @trusted.put(digest, sign_off(tx, reason))
 }
 
-pub fn Decisions.stop_trusting(edit self, digest: Digest) { @trusted.remove(digest) }
+pub fn Decisions.stop_trusting(edit self, digest: Digest) {
+  claim @trusted.row(digest) is none
+  claim @trusted.differs_only_at(old @trusted, digest) and identical(@verdicts, old @verdicts)
+
+  @trusted.remove(digest)
+}
 
 pub fn Decisions.ruling_on(self, id: Str) -> Ruling? {
   @verdicts.read(id, verdict => verdict.ruling)

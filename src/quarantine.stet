@@ -41,6 +41,7 @@ pub fn status(decided: Decisions, id: Str, scored: Bundle) -> Status {
 
   claim (result is :held) == (decided.verdicts.row(id) is none and score(decided, scored) >= 50)
   claim (result is :condemned) == (decided.verdicts.row(id)?.ruling is some(:condemned))
+  claim (result is :cleared) == (decided.verdicts.row(id)?.ruling is some(:cleared))
 
   match decided.ruling_on(id) {
     some(:condemned) => :condemned

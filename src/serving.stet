@@ -19,6 +19,8 @@ fn find_served(state: State, id: Str) -> Bundle {
     == (state.catalog.bundles.row(id) is some(row)
       and quarantine.status(state.decisions, id, row) is not :held | :condemned)
 
+  claim if succeeds { state.catalog.bundles.row(id) == result }
+
   ad = error.found(state.catalog.bundles.get(id))
   if not quarantine.status(state.decisions, id, ad).is_served { fail error.not_found() }
   ad

@@ -18,6 +18,11 @@ pub data FileFacts {
 pub fn weight(facts: FileFacts) -> Weight {
   claim if facts.is_trusted or facts.advertisers_when_condemned is none { result == 0 }
 
+  // The formula in README.md.
+  claim if not facts.is_trusted and facts.advertisers_when_condemned is some(count) {
+    result == 1000 / (9 + count) * 2 / (2 + facts.cleared_bundles)
+  }
+
   // One file that was the condemned advertiser's alone is enough, even after a mistaken clearance.
   claim if not facts.is_trusted
       and facts.advertisers_when_condemned == 1
