@@ -31,6 +31,15 @@ spec fn Verdict.condemns(self, digest: Digest) -> Bool {
   @ruling is :condemned and any file in @files { file.digest == digest }
 }
 
+spec fn Verdict.clears(self, digest: Digest) -> Bool {
+  @ruling is :cleared and any file in @files { file.digest == digest }
+}
+
+spec fn Verdict.condemns_with_count(self, digest: Digest, advertisers: Int) -> Bool {
+  @ruling is :condemned
+    and any file in @files { file.digest == digest and file.advertisers == advertisers }
+}
+
 pub data VerdictIndexes {
   condemned: store.Index<Digest>,
   cleared: store.Index<Digest>,
@@ -41,6 +50,15 @@ pub VerdictIndexes is store.Indexes<Text, Verdict> {
   fn add_keys(edit self, _id: Text, verdict: Verdict) {
     claim every digest: Digest {
       @condemned.has(digest) == ((old @condemned).has(digest) or verdict.condemns(digest))
+    }
+
+    claim every digest: Digest {
+      @cleared.has(digest) == ((old @cleared).has(digest) or verdict.clears(digest))
+    }
+
+    claim every key: (Digest, AdvertiserCount) {
+      @condemned_by_rarity.has(key)
+        == ((old @condemned_by_rarity).has(key) or verdict.condemns_with_count(key.0, key.1))
     }
 
     for file in verdict.files {
@@ -77,6 +95,18 @@ pub fn Decisions.judge(
   claim succeeds == (uploads.bundles.row(id) is not none)
   claim if succeeds { @verdicts.row(id)?.ruling == ruling }
   claim @verdicts.differs_only_at(old @verdicts, id) and identical(@trusted, old @trusted)
+  claim if fails { identical(self, old self) }
+
+  // A repeated ruling keeps its counts, and any other counts each of the bundle's files afresh.
+  claim if succeeds and @verdicts.row(id) is some(saved) {
+    if (old @verdicts).row(id) is some(earlier) and earlier.ruling == ruling {
+      saved.files == earlier.files
+    } else {
+      uploads.bundles.row(id) is some(row)
+        and saved.files.map(file => file.digest) == row.digests()
+        and every file in saved.files { file.advertisers == uploads.advertisers_with(file.digest) }
+    }
+  }
 
   judged = error.found(uploads.bundles.get(id))
 
@@ -122,9 +152,23 @@ pub spec fn Decisions.condemns(self, digest: Digest) -> Bool {
   }
 }
 
+spec fn Decisions.condemns_with_count(self, digest: Digest, advertisers: Int) -> Bool {
+  any id: Text {
+    @verdicts.row(id) is some(verdict) and verdict.condemns_with_count(digest, advertisers)
+  }
+}
+
+spec fn Decisions.clearance_count(self, digest: Digest) -> Int {
+  @verdicts.contents().filter((_, verdict) => verdict.clears(digest)).size()
+}
+
 pub fn Decisions.facts_about(self, digest: Digest) -> FileFacts {
   claim result.is_trusted == (@trusted.row(digest) is not none)
   claim (result.advertisers_when_condemned is not none) == @condemns(digest)
+  claim if result.advertisers_when_condemned is some(count) { @condemns_with_count(digest, count) }
+
+  // The store stops counting at 2^50.
+  claim result.cleared_bundles == min(@clearance_count(digest), 1 << 50)
 
   FileFacts {
     is_trusted: @trusted.has(digest),
@@ -134,11 +178,25 @@ pub fn Decisions.facts_about(self, digest: Digest) -> FileFacts {
 }
 
 // Taking the fewest means that one more condemnation never weakens the evidence.
+//
+// The store tells a proof nothing about a walk over an index whose `add_keys` has a loop. So this
+// checks that the count is a standing condemnation's, and only tests show that it's the fewest.
 fn Decisions.fewest_advertisers_when_condemned(self, digest: Digest) -> AdvertiserCount? {
+  claim (result is not none) == @condemns(digest)
+  claim if result is some(count) { @condemns_with_count(digest, count) }
+
   if @verdicts.count_by(it => it.condemned, digest) == 0 { return none }
   rarest = @verdicts.all_by(it => it.condemned_by_rarity).under(digest).first()
     else panic("a condemned file is in both indexes")
-  rarest.walk_key().1
+  fewest = rarest.walk_key().1
+  if @verdicts.count_by(it => it.condemned_by_rarity, (digest, fewest)) == 0 {
+    panic("the walk stays under this file")
+  }
+
+  // This names the condemnation that the claims say exists.
+  spec sources = @verdicts.rows_with(it => it.condemned_by_rarity, (digest, fewest)).keys()
+  prove @verdicts.row(sources[0]) is some(verdict) and verdict.condemns_with_count(digest, fewest)
+  fewest
 }
 
 pub fn Decisions.check_rules(self, before: Decisions, uploads: Catalog, edit tx: Tx) {

@@ -32,6 +32,25 @@ test "the rarest count among the standing condemnations applies" {
   expect decided.facts_about(script).advertisers_when_condemned == 12
 }
 
+test "the fewest advertisers apply, however many digits or bytes the counts have" {
+  var uploads = Catalog(), decided = Decisions(), condemned = List<Text>()
+  counts = [2, 9, 10, 100, 255, 256, 1000]
+  for count in 1..=1000 {
+    id = add_bundle(edit uploads, "account {count}", ["script"])
+    if counts.has(count) {
+      decided.judge(reviewer_tx(), uploads, id, :condemned, "")
+      condemned.push(id)
+    }
+  }
+
+  for i, id in condemned {
+    expect decided.facts_about(script).advertisers_when_condemned == counts[i]
+    decided.reverse_verdict(id)
+  }
+
+  expect decided.facts_about(script).advertisers_when_condemned is none
+}
+
 // Whether the rules let someone with `role` make this edit, which is given a condemned bundle's id.
 fn is_allowed(role: Int, make_edit: fn(edit Decisions, Str)) -> Bool {
   var uploads = Catalog(), before = Decisions()
