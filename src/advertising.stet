@@ -52,7 +52,7 @@ fn upload(caller: SignedIn<Text>, request: Request, form: multipart.Form) -> Res
   contents = form.files.map(file => file.content[..])
   folder = database.upload_folder()
   attachments.create_many(caller, caller.id, folder, contents, database, (state, tx, files) => {
-    for file in files { state.catalog.add_file(file) }
+    state.catalog.add_files(files)
     added = state.catalog.add_bundle(edit tx, sent.name, sent.entries)
     http.json_of(if added.is_new { 201 } else { 200 }, own_bundle(state, added.id, added.bundle))
   })

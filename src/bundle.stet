@@ -31,6 +31,10 @@ expect is_file_path("a".repeat(255)) and not is_file_path("a".repeat(256))
 pub data Entry { path: FilePath, digest: Digest, size: Size }
 pub data Bundle { advertiser: Text, name: Name, uploaded_at: Moment, entries: List<Entry> }
 
+pub spec fn Bundle.has(self, digest: Digest) -> Bool {
+  any entry in @entries { entry.digest == digest }
+}
+
 // Each distinct file once, however many paths it's at.
 pub fn Bundle.digests(self) -> List<Digest> {
   claim result.all_distinct(digest => digest)

@@ -36,9 +36,21 @@ pub fn Catalog.new() -> Catalog { Catalog {} }
 pub fn Catalog.advertisers_with(self, digest: Digest) -> Int { @uploaders.count_under(digest) }
 
 // If the same content is already stored, no row takes this copy, so the library deletes it.
-pub fn Catalog.add_file(edit self, file: attachments.File) {
-  digest = Digest(file.sha256)
-  if not @files.has(digest) { @files.insert(digest, file) }
+pub fn Catalog.add_files(edit self, sent: [attachments.File]) {
+  claim identical(self, Catalog { ..old self, files: @files })
+    and @files.has_same_origin(old @files)
+  claim every digest: Digest {
+    if (old @files).row(digest) is some(stored) {
+      identical(@files.row(digest), some(stored))
+    } else if @files.row(digest) is some(added) {
+      added.sha256 == digest
+    }
+  }
+
+  for file in sent {
+    digest = Digest(file.sha256)
+    if not @files.has(digest) { @files.insert(digest, file) }
+  }
 }
 
 pub data Added { id: Text, bundle: Bundle, is_new: Bool }
@@ -65,25 +77,27 @@ pub fn Catalog.add_bundle(edit self, edit tx: Tx, name: Name, entries: [Entry]) 
   Added { id, bundle: added, is_new: true }
 }
 
-pub fn Catalog.check_rules(self, before: Catalog, edit tx: Tx) {
+// Which of the catalog's rules a change keeps. `State.rules` names and enforces each one.
+pub data RulesKept { bundles_fixed: Bool, own_bundles: Bool, files_stored: Bool, files_fixed: Bool }
+
+pub inline fn Catalog.rules_kept(self, before: Catalog, tx: Tx) -> RulesKept {
   // A new table won't compile until it's listed here.
   Catalog { bundles, files, uploaders: _ } = self
 
-  tx.guard_rule("a bundle never changes", bundles.all_old_rows(before.bundles, _ => false))
-
-  is_own = bundles.all_new_values(before.bundles, row => row.advertiser, id => id == tx.user_id)
-  tx.guard_rule("a bundle belongs to whoever uploaded it", is_own)
-
-  is_complete = bundles.all_new_values(
-    before.bundles,
-    row => row.entries,
-    entries => { entries.all(entry => files.has(entry.digest)) },
-  )
-  tx.guard_rule("a bundle's files are stored", is_complete)
-
-  is_added = files.all_changes(before.files, (digest, was, now) => {
-    was is none and now is some(file) and file.sha256 == digest
-  })
-
-  tx.guard_rule("a file is stored under its digest, and never changes", is_added)
+  RulesKept {
+    bundles_fixed: bundles.all_old_rows(before.bundles, _ => false),
+    own_bundles: bundles.all_new_values(
+      before.bundles,
+      row => row.advertiser,
+      id => id == tx.user_id,
+    ),
+    files_stored: bundles.all_new_values(
+      before.bundles,
+      row => row.entries,
+      entries => { entries.all(entry => files.has(entry.digest)) },
+    ),
+    files_fixed: files.all_changes(before.files, (digest, was, now) => {
+      was is none and now is some(file) and file.sha256 == digest
+    }),
+  }
 }

@@ -1,3 +1,5 @@
+import ./state { State }
+
 fn tx_for(user_id: Str) -> Tx { saved_state.fake_tx(user_id, Moment.epoch()) }
 
 fn entry(content: Str) -> Entry {
@@ -8,12 +10,12 @@ fn entry(content: Str) -> Entry {
 // is given that bundle's id.
 fn is_allowed(user_id: Str, make_edit: fn(edit Catalog, Str)) -> Bool {
   var before = Catalog(), tx = tx_for("ann")
-  before.add_file(attachments.fake_file("script"))
+  before.add_files([attachments.fake_file("script")])
   added = before.add_bundle(edit tx, "sale", [entry("script")])
   var after = copy before
   make_edit(edit after, added.id)
   tx = tx_for(user_id)
-  after.check_rules(before, edit tx)
+  saved_state.run_rules(State { catalog: before }, State { catalog: after }, edit tx)
   tx.broken_rule is none
 }
 
@@ -42,7 +44,7 @@ test "a bundle's files are stored" {
 
 test "a file is stored under its digest, and never changes" {
   other = attachments.fake_file("other")
-  expect is_allowed("bo", (catalog, _) => catalog.add_file(other))
+  expect is_allowed("bo", (catalog, _) => catalog.add_files([other]))
   expect not is_allowed("ann", (catalog, _) => catalog.files.put(entry("new").digest, other))
   expect not is_allowed("ann", (catalog, _) => catalog.files.remove(entry("script").digest))
 }

@@ -5,7 +5,7 @@ import error
 import json { Json }
 import server/saved_state { Tx }
 import server/store
-import ./bundle { Digest }
+import ./bundle { Bundle, Digest }
 import ./catalog { Catalog }
 import ./roles
 import ./weights { AdvertiserCount, FileFacts }
@@ -27,13 +27,18 @@ pub data JudgedFile { digest: Digest, advertisers: AdvertiserCount }
 
 pub data Verdict { ruling: Ruling, signoff: Signoff, files: List<JudgedFile> }
 
-spec fn Verdict.condemns(self, digest: Digest) -> Bool {
-  @ruling is :condemned and any file in @files { file.digest == digest }
+spec fn Verdict.lists(self, digest: Digest) -> Bool {
+  any file in @files { file.digest == digest }
 }
 
-spec fn Verdict.clears(self, digest: Digest) -> Bool {
-  @ruling is :cleared and any file in @files { file.digest == digest }
+spec fn Verdict.lists_files_of(self, judged: Bundle) -> Bool {
+  @files.all_distinct(file => file.digest)
+    and every digest: Digest { @lists(digest) == judged.has(digest) }
 }
+
+spec fn Verdict.condemns(self, digest: Digest) -> Bool { @ruling is :condemned and @lists(digest) }
+
+spec fn Verdict.clears(self, digest: Digest) -> Bool { @ruling is :cleared and @lists(digest) }
 
 spec fn Verdict.condemns_with_count(self, digest: Digest, advertisers: Int) -> Bool {
   @ruling is :condemned
@@ -83,6 +88,15 @@ pub Decisions is store.Tables { may edit }
 
 pub fn Decisions.new() -> Decisions { Decisions {} }
 
+// Each verdict is on a stored bundle, and lists exactly that bundle's files.
+pub spec fn Decisions.agree_with(self, uploads: Catalog) -> Bool {
+  every id: Text {
+    if @verdicts.row(id) is some(verdict) {
+      uploads.bundles.row(id) is some(judged) and verdict.lists_files_of(judged)
+    }
+  }
+}
+
 // Gives a bundle a verdict, in place of any that it had.
 pub fn Decisions.judge(
   edit self,
@@ -103,7 +117,7 @@ pub fn Decisions.judge(
       saved.files == earlier.files
     } else {
       uploads.bundles.row(id) is some(row)
-        and saved.files.map(file => file.digest) == row.digests()
+        and saved.lists_files_of(row)
         and every file in saved.files { file.advertisers == uploads.advertisers_with(file.digest) }
     }
   }
@@ -199,13 +213,15 @@ fn Decisions.fewest_advertisers_when_condemned(self, digest: Digest) -> Advertis
   fewest
 }
 
-pub fn Decisions.check_rules(self, before: Decisions, uploads: Catalog, edit tx: Tx) {
+// Which of the rules on decisions a change keeps. `State.rules` names and enforces each one.
+pub data RulesKept { by_reviewer: Bool, lists_files: Bool }
+
+pub inline fn Decisions.rules_kept(self, before: Decisions, uploads: Catalog, tx: Tx) -> RulesKept {
   Decisions { verdicts, trusted } = self  // A new table won't compile until it's listed here.
 
   is_reviewer = tx.role >= roles.reviewer
   by_reviewer = verdicts.all_changes(before.verdicts, (_, _, _) => is_reviewer)
     and trusted.all_changes(before.trusted, (_, _, _) => is_reviewer)
-  tx.guard_rule("only reviewers make decisions", by_reviewer)
 
   lists_files = verdicts.all_changes(before.verdicts, (id, _, saved) => {
     verdict = saved else return true
@@ -213,5 +229,5 @@ pub fn Decisions.check_rules(self, before: Decisions, uploads: Catalog, edit tx:
       and verdict.files.map(file => file.digest) == judged.digests()
   })
 
-  tx.guard_rule("a verdict lists exactly its bundle's files", lists_files)
+  RulesKept { by_reviewer, lists_files }
 }

@@ -1,4 +1,5 @@
 import ./fixtures { add_bundle, reviewer_tx }
+import ./state { State }
 
 const script: Digest = bundle.digest_of("script")
 
@@ -53,12 +54,12 @@ test "the fewest advertisers apply, however many digits or bytes the counts have
 
 // Whether the rules let someone with `role` make this edit, which is given a condemned bundle's id.
 fn is_allowed(role: Int, make_edit: fn(edit Decisions, Str)) -> Bool {
-  var uploads = Catalog(), before = Decisions()
-  id = add_bundle(edit uploads, "ann", ["script"])
-  before.judge(reviewer_tx(), uploads, id, :condemned, "")
+  var before = State {}
+  id = add_bundle(edit before.catalog, "ann", ["script"])
+  before.decisions.judge(reviewer_tx(), before.catalog, id, :condemned, "")
   var after = copy before, tx = saved_state.fake_tx("someone", Moment.epoch(), role)
-  make_edit(edit after, id)
-  after.check_rules(before, uploads, edit tx)
+  make_edit(edit after.decisions, id)
+  saved_state.run_rules(before, after, edit tx)
   tx.broken_rule is none
 }
 

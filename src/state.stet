@@ -9,13 +9,41 @@ pub State is store.Tables
 
 pub const database = saved_state.Database<State>.new()
 
+// What's true of all the stored rows together. A new server starts out so, and `State.rules`
+// proves that every change keeps it so.
+pub spec fn State.is_valid(self) -> Bool { @decisions.agree_with(@catalog) }
+
+pub proof fn a_new_state_is_valid() { claim State {}.is_valid() }
+
 pub State is saved_state.Stored {
   keeps_members = true
   keeps_files = true
 
-  // This runs after every change. If a rule is broken, nothing is saved.
+  // This runs after every change. If a rule is broken, nothing is saved. Each `proved require`
+  // is proved for every route, which only works if it's written in this function.
   fn rules(before: State, after: State, edit tx: Tx) {
-    after.catalog.check_rules(before.catalog, edit tx)
-    after.decisions.check_rules(before.decisions, after.catalog, edit tx)
+    uploads = after.catalog.rules_kept(before.catalog, tx)
+    bundles_fixed = tx.keeps_rule("a bundle never changes", uploads.bundles_fixed)
+    proved require bundles_fixed
+
+    own_bundles = tx.keeps_rule("a bundle belongs to whoever uploaded it", uploads.own_bundles)
+    proved require own_bundles
+
+    // This one isn't proved, since it needs the library's digest of a file to agree with ours.
+    tx.guard_rule("a bundle's files are stored", uploads.files_stored)
+
+    files_fixed =
+      tx.keeps_rule("a file is stored under its digest, and never changes", uploads.files_fixed)
+    proved require files_fixed
+
+    decided = after.decisions.rules_kept(before.decisions, after.catalog, tx)
+    by_reviewer = tx.keeps_rule("only reviewers make decisions", decided.by_reviewer)
+    proved require by_reviewer
+
+    tx.guard_rule("a verdict lists exactly its bundle's files", decided.lists_files)
+
+    if not tx.skips_proof {
+      proved require if before.is_valid() { after.is_valid() }
+    }
   }
 }
