@@ -32,8 +32,44 @@ pub Catalog is store.Tables { may edit }
 
 pub fn Catalog.new() -> Catalog { Catalog {} }
 
+spec fn Catalog.has_uploaded(self, advertiser: Str, digest: Digest) -> Bool {
+  any id: Text {
+    @bundles.row(id) is some(row) and row.advertiser == advertiser and row.has(digest)
+  }
+}
+
+// `uploaders` pairs a file with an advertiser exactly when one of their bundles has it.
+pub spec fn Catalog.is_valid(self) -> Bool {
+  every key: (Digest, Text) {
+    (@uploaders.row(key) is not none) == @has_uploaded(key.1, key.0)
+  }
+}
+
+// Whether `names` has each advertiser who has a bundle with this file, once, and nobody else.
+spec fn Catalog.are_uploaders(self, names: [Text], digest: Digest) -> Bool {
+  names.all_distinct(name => name)
+    and every name: Text { names.has(name) == @has_uploaded(name, digest) }
+}
+
 // How many advertisers have a bundle with this file.
-pub fn Catalog.advertisers_with(self, digest: Digest) -> Int { @uploaders.count_under(digest) }
+pub fn Catalog.advertisers_with(self, digest: Digest) -> Int {
+  claim if @is_valid() and @uploaders.keys_in(:under(digest)) returns keys {
+    result == keys.size and @are_uploaders(keys.map(key => key.1), digest)
+  }
+
+  proof {
+    if @uploaders.keys_in(:under(digest)) returns keys {
+      names = keys.map(key => key.1)
+      prove every key in keys { key.0 == digest }
+      prove names.all_distinct(name => name)
+      prove every name: Text {
+        names.has(name) == (@uploaders.row((digest, name)) is not none)
+      }
+    }
+  }
+
+  @uploaders.count_under(digest)
+}
 
 // If the same content is already stored, no row takes this copy, so the library deletes it.
 pub fn Catalog.add_files(edit self, sent: [attachments.File]) {
@@ -58,6 +94,11 @@ pub data Added { id: Text, bundle: Bundle, is_new: Bool }
 // Adds a bundle for the user whom the change is for. The same name and files again add nothing, so
 // an upload is safe to retry.
 pub fn Catalog.add_bundle(edit self, edit tx: Tx, name: Name, entries: [Entry]) -> Added {
+  claim if (old self).is_valid() { @is_valid() }
+  claim if succeeds {
+    @bundles.row(result.id) == result.bundle and result.bundle.entries == entries
+  }
+
   if @bundles.find(it => it.name, (tx.user_id, name)) is some((id, earlier)) {
     if earlier.entries != entries {
       fail error.conflict("you have a different bundle with that name", code: "name_taken")
@@ -81,7 +122,7 @@ pub fn Catalog.add_bundle(edit self, edit tx: Tx, name: Name, entries: [Entry]) 
 pub data RulesKept { bundles_fixed: Bool, own_bundles: Bool, files_stored: Bool, files_fixed: Bool }
 
 pub inline fn Catalog.rules_kept(self, before: Catalog, tx: Tx) -> RulesKept {
-  // A new table won't compile until it's listed here.
+  // A new table won't compile until it's listed here. `is_valid` covers `uploaders`.
   Catalog { bundles, files, uploaders: _ } = self
 
   RulesKept {

@@ -1,3 +1,4 @@
+import ./fixtures
 import ./state { State }
 
 fn tx_for(user_id: Str) -> Tx { saved_state.fake_tx(user_id, Moment.epoch()) }
@@ -61,4 +62,14 @@ test "an advertiser's bundles list at most 100,000 files" {
   }
 
   expect catalog.add_bundle(edit bo, "first", [entry("script")]).is_new
+}
+
+test "an advertiser counts once for a file, however many bundles and paths have it" {
+  var catalog = Catalog()
+  _ = fixtures.add_bundle(edit catalog, "ann", ["script", "script", "picture"])
+  _ = fixtures.add_bundle(edit catalog, "ann", ["script"])
+  _ = fixtures.add_bundle(edit catalog, "bo", ["logo", "script"])
+  for (content, expected) in [("script", 2), ("picture", 1), ("logo", 1), ("unknown", 0)] {
+    expect catalog.advertisers_with(bundle.digest_of(content)) == expected
+  }
 }

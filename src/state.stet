@@ -11,7 +11,7 @@ pub const database = saved_state.Database<State>.new()
 
 // What's true of all the stored rows together. A new server starts out so, and `State.rules`
 // proves that every change keeps it so.
-pub spec fn State.is_valid(self) -> Bool { @decisions.agree_with(@catalog) }
+pub spec fn State.is_valid(self) -> Bool { @catalog.is_valid() and @decisions.agree_with(@catalog) }
 
 pub proof fn a_new_state_is_valid() { claim State {}.is_valid() }
 
