@@ -4,6 +4,7 @@
 // can't outlive its evidence or become evidence itself, and a verdict takes the same time to save
 // however many bundles it affects.
 import ./bundle { Bundle, Digest }
+import ./catalog { Catalog }
 import ./decisions { Decisions }
 import ./weights { hold_threshold, weight }
 
@@ -47,5 +48,24 @@ pub fn status(decided: Decisions, id: Str, scored: Bundle) -> Status {
     some(:condemned) => :condemned
     some(:cleared) => :cleared
     none => if score(decided, scored) >= hold_threshold { :held } else { :unreviewed }
+  }
+}
+
+// `State.is_valid` includes what this requires, so it's true of every state that's saved.
+pub proof fn a_hold_comes_from_a_condemned_bundle(
+  uploads: Catalog,
+  decided: Decisions,
+  id: Text,
+  held: Bundle,
+) {
+  require decided.agree_with(uploads)
+  claim if status(decided, id, held) is :held {
+    any source_id: Text {
+      uploads.bundles.row(source_id) is some(source)
+        and decided.verdicts.row(source_id)?.ruling is some(:condemned)
+        and any entry in held.entries {
+          source.has(entry.digest) and decided.trusted.row(entry.digest) is none
+        }
+    }
   }
 }

@@ -26,14 +26,28 @@ fn find_served(state: State, id: Str) -> Bundle {
   ad
 }
 
+// An ad that's served after an advertiser's change wasn't held or condemned before it.
+// `State.rules` proves what this requires of every change that isn't a reviewer's.
+pub proof fn advertisers_release_nothing(before: State, after: State, id: Text) {
+  require after.only_adds_uploads_to(before), before.catalog.bundles.row(id) is not none
+  claim if find_served(after, id) returns ad {
+    before.catalog.bundles.row(id) == ad
+      and quarantine.status(before.decisions, id, ad) is not :held | :condemned
+  }
+}
+
 data Ad is Json { files: List<Entry> }
 
 fn show(_: Anyone, request: Request, id: Str) -> http.Response {
+  claim if succeeds { find_served(id: id) returned _ }
+
   ad = database.read(request, state => find_served(state, id))
   http.json_of(200, Ad { files: ad.entries }).header("cache-control", "no-store")
 }
 
 fn download(_: Anyone, edit out: http.Stream, request: Request, id: Str, path: http.Rest) {
+  claim before downloads.send(_, sent, _, _) { find_served(id: id) returned sent }
+
   ad = database.read(request, state => find_served(state, id))
   downloads.send(request, ad, path.text, edit out)
 }

@@ -3,6 +3,7 @@ import server/saved_state { Tx }
 import server/store
 import ./catalog { Catalog }
 import ./decisions { Decisions }
+import ./roles
 
 pub type State { pub catalog: Catalog = Catalog(), pub decisions: Decisions = Decisions() }
 pub State is store.Tables
@@ -14,6 +15,15 @@ pub const database = saved_state.Database<State>.new()
 pub spec fn State.is_valid(self) -> Bool { @catalog.is_valid() and @decisions.agree_with(@catalog) }
 
 pub proof fn a_new_state_is_valid() { claim State {}.is_valid() }
+
+// The most that an advertiser's or a stranger's change can do.
+pub spec fn State.only_adds_uploads_to(self, before: State) -> Bool {
+  identical(@decisions, before.decisions) and every id: Text {
+    if before.catalog.bundles.row(id) is some(row) {
+      identical(@catalog.bundles.row(id), some(row))
+    }
+  }
+}
 
 pub State is saved_state.Stored {
   keeps_members = true
@@ -44,6 +54,7 @@ pub State is saved_state.Stored {
 
     if not tx.skips_proof {
       proved require if before.is_valid() { after.is_valid() }
+      proved require if tx.role < roles.reviewer { after.only_adds_uploads_to(before) }
     }
   }
 }
