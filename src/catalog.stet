@@ -16,9 +16,20 @@ pub data BundleIndexes {
 
 pub BundleIndexes is store.Indexes<Text, Bundle> {
   fn add_keys(edit self, _id: Text, row: Bundle) {
+    claim every digest: Digest {
+      @file.has(digest) == ((old @file).has(digest) or row.has(digest))
+    }
+
     @advertiser.add_amount(row.advertiser, row.entries.size)
     @name.add_unique((row.advertiser, row.name))
-    for digest in row.digests() { @file.add(digest) }
+    digests = row.digests()
+    for at, digest in digests {
+      invariant every key: Digest {
+        @file.has(key) == ((old @file).has(key) or digests[..at].has(key))
+      }
+
+      @file.add(digest)
+    }
   }
 }
 

@@ -46,6 +46,7 @@ spec fn Verdict.condemns_with_count(self, digest: Digest, advertisers: Int) -> B
 }
 
 pub data VerdictIndexes {
+  ruling: store.Index<Text>,
   condemned: store.Index<Digest>,
   cleared: store.Index<Digest>,
   condemned_by_rarity: store.Index<(Digest, AdvertiserCount)>,
@@ -53,6 +54,10 @@ pub data VerdictIndexes {
 
 pub VerdictIndexes is store.Indexes<Text, Verdict> {
   fn add_keys(edit self, _id: Text, verdict: Verdict) {
+    claim every name: Text {
+      @ruling.has(name) == ((old @ruling).has(name) or name == verdict.ruling.name)
+    }
+
     claim every digest: Digest {
       @condemned.has(digest) == ((old @condemned).has(digest) or verdict.condemns(digest))
     }
@@ -66,6 +71,7 @@ pub VerdictIndexes is store.Indexes<Text, Verdict> {
         == ((old @condemned_by_rarity).has(key) or verdict.condemns_with_count(key.0, key.1))
     }
 
+    @ruling.add(verdict.ruling.name)
     for file in verdict.files {
       match verdict.ruling {
         :condemned => {
@@ -164,6 +170,30 @@ pub spec fn Decisions.condemns(self, digest: Digest) -> Bool {
   any id: Text {
     @verdicts.row(id) is some(verdict) and verdict.condemns(digest)
   }
+}
+
+pub fn Decisions.condemned_files(self) -> List<Digest> {
+  claim result.all_distinct(digest => digest)
+  claim every digest: Digest { result.has(digest) == @condemns(digest) }
+
+  var files = Set<Digest>()
+  for row in @verdicts.all_with_key(it => it.ruling, Ruling.condemned.name) {
+    invariant every digest: Digest {
+      if files.has(digest) { @condemns(digest) }
+    }
+
+    invariant every id: Text {
+      if not _rest.rows_left().has(id)
+          and @verdicts.row(id) is some(done)
+          and done.ruling is :condemned {
+        every file in done.files { files.has(file.digest) }
+      }
+    }
+
+    files.extend(row.read(verdict => verdict.files.map(file => file.digest)))
+  }
+
+  files.keys()
 }
 
 spec fn Decisions.condemns_with_count(self, digest: Digest, advertisers: Int) -> Bool {

@@ -6,7 +6,7 @@
 import ./bundle { Bundle, Digest }
 import ./catalog { Catalog }
 import ./decisions { Decisions }
-import ./weights { hold_threshold, weight }
+import ./weights { Weight, hold_threshold, weight }
 
 pub table Status | is_served: Bool {
   unreviewed     | true
@@ -19,6 +19,26 @@ spec fn may_count(decided: Decisions, digest: Digest) -> Bool {
   decided.condemns(digest) and decided.trusted.row(digest) is none
 }
 
+// To a proof, this is none if the call would panic. So a claim can add it up over any files.
+fn known_weight(decided: Decisions, digest: Digest) -> Weight? {
+  weight(decided.facts_about(digest))
+}
+
+pub spec fn file_weight(decided: Decisions, digest: Digest) -> Int {
+  opaque
+
+  claim result >= 0
+  claim result == 0 or may_count(decided, digest)
+
+  known_weight(decided, digest) else 0
+}
+
+pub fn weigh(decided: Decisions, digest: Digest) -> Weight {
+  claim result == file_weight(decided, digest)
+
+  weight(decided.facts_about(digest))
+}
+
 // This is a sum and not a share of the bundle, so padding a bundle with other files doesn't help
 // it.
 pub fn score(decided: Decisions, scored: Bundle) -> Int {
@@ -26,6 +46,7 @@ pub fn score(decided: Decisions, scored: Bundle) -> Int {
     if may_count(decided, digest) { Int(weight(decided.facts_about(digest))) } else { 0 }
   })
 
+  claim result == scored.digests().sum(digest => file_weight(decided, digest))
   claim every entry in scored.entries { result >= weight(decided.facts_about(entry.digest)) }
   claim if result > 0 {
     any entry in scored.entries { may_count(decided, entry.digest) }

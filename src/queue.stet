@@ -3,11 +3,11 @@ import error
 import json { Json }
 import server/http { Request, Staff }
 import server/verbs { Verbs }
-import ./bundle { Digest }
 import ./evidence { Summary }
 import ./paging { PageSize }
 import ./quarantine { Status }
 import ./state { State, database }
+import ./tracing
 import ./weights
 
 pub fn add_routes(edit router: http.Router<Text>) {
@@ -29,42 +29,38 @@ fn parse_cursor(cursor: Str) -> Suspect? {
   Suspect { id: try id, score: try Size.of(try score.to_int()) }
 }
 
-// Returns the bundles that have no verdict and a score of `min_score` or more. It adds up the same
-// weights as `quarantine.score`, but starts from the condemned files, so unrelated bundles cost
-// nothing.
+// Returns the bundles that have no verdict and a score of `min_score` or more.
 fn find_suspects(state: State, min_score: MinScore) -> List<Suspect> {
-  var condemned_files = Set<Digest>(), scores = Map<Text, Size>()
-  for row in state.decisions.verdicts.all_by(it => it.condemned) {
-    condemned_files.add(row.walk_key())
+  claim result.all_distinct(suspect => suspect.id)
+  claim every suspect in result {
+    state.catalog.bundles.row(suspect.id) is some(row)
+      and if quarantine.score(state.decisions, row) returns score { suspect.score == score }
   }
 
-  for digest in condemned_files {
-    weight = weights.weight(state.decisions.facts_about(digest))
-    if weight == 0 { continue }
-    for row in state.catalog.bundles.all_with_key(it => it.file, digest) {
-      scores.get_or_insert(row.key(), 0) += weight
+  claim every id: Text {
+    if state.catalog.bundles.row(id) is some(row)
+        and quarantine.score(state.decisions, row) returns score {
+      result.any(suspect => suspect.id == id)
+        == (score >= min_score and state.decisions.verdicts.row(id) is none)
     }
   }
 
-  var suspects = List<Suspect>()
-  for id, score in scores {
+  // By default, that's just the bundles that are held.
+  claim every id: Text {
+    if min_score == weights.hold_threshold
+        and state.catalog.bundles.row(id) is some(row)
+        and quarantine.status(state.decisions, id, row) returns status {
+      result.any(suspect => suspect.id == id) == (status is :held)
+    }
+  }
+
+  tracing.all_scores(state).filter_map((id, score) => {
     if score >= min_score and not state.decisions.verdicts.has(id) {
-      suspects.push(Suspect { id, score })
+      Suspect { id, score }
+    } else {
+      none
     }
-  }
-
-  suspects
-}
-
-// Returns the ids of the bundles that share a file of any weight with this one.
-fn related_ids(state: State, id: Str) -> Set<Text> {
-  var related = Set<Text>()
-  for digest in error.found(state.catalog.bundles.get(id)).digests() {
-    if weights.weight(state.decisions.facts_about(digest)) == 0 { continue }
-    related.extend(state.catalog.bundles.all_with_key(it => it.file, digest).keys())
-  }
-
-  related
+  })
 }
 
 type MinScore = Int where it >= 1
@@ -80,7 +76,7 @@ fn list_queue(_: Staff<Text>, request: Request, query: QueueQuery) -> Summaries 
   database.read(request, state => {
     var suspects = find_suspects(state, query.min_score)
     if query.related_to is some(id) {
-      related = related_ids(state, id)
+      related = tracing.related_ids(state, error.found(state.catalog.bundles.get(id)))
       suspects.retain(suspect => related.has(suspect.id))
     }
 
