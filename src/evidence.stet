@@ -3,7 +3,7 @@ import format { Flat }
 import json { Json }
 import ./bundle { Bundle, Digest, Entry }
 import ./decisions { Decisions, Signoff }
-import ./quarantine { Status }
+import ./quarantine { Status, file_weight }
 import ./weights { Weight }
 
 const max_sources_shown = 10
@@ -19,6 +19,8 @@ pub data FileReport is Json {
 }
 
 pub fn on_file(decided: Decisions, digest: Digest) -> FileReport {
+  claim result.digest == digest and result.weight == file_weight(decided, digest)
+
   facts = decided.facts_about(digest)
   sources = decided.verdicts.all_by(it => it.condemned_by_rarity).under(digest)
   FileReport {
@@ -42,6 +44,9 @@ pub data Summary is Json {
 }
 
 pub fn summary(decided: Decisions, id: Str, row: Bundle) -> Summary {
+  claim result.id == id and result.status == quarantine.status(decided, id, row)
+  claim result.score == quarantine.score(decided, row)
+
   Summary {
     id,
     advertiser: row.advertiser,
@@ -60,11 +65,21 @@ pub data BundleReport is Json {
 }
 
 pub fn on_bundle(decided: Decisions, id: Str, row: Bundle) -> BundleReport {
+  // The evidence is all of the score, and has only files that count against this bundle.
+  claim result.evidence.sum(file => file.weight) == quarantine.score(decided, row)
+  claim every file in result.evidence {
+    row.has(file.digest) and 0 < file.weight and file.weight == file_weight(decided, file.digest)
+  }
+
   reports = row.digests().map(digest => on_file(decided, digest))
+  counted = reports.filter(file => file.weight > 0)
+  prove reports.sum(file => file.weight)
+    == row.digests().sum(digest => file_weight(decided, digest))
+  prove counted.sum(file => file.weight) == reports.sum(file => file.weight)
   BundleReport {
     summary: Flat(summary(decided, id, row)),
     verdict: decided.verdicts.get(id)?.signoff,
     files: row.entries,
-    evidence: reports.filter(file => file.weight > 0).sorted_by(file => -file.weight),
+    evidence: counted.sorted_by(file => -file.weight),
   }
 }
