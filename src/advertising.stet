@@ -24,7 +24,7 @@ pub fn add_routes(edit router: http.Router<Text>) {
 }
 
 // This has no score or evidence, which would tell a deceptive advertiser what to change.
-data OwnBundle is Json {
+pub data OwnBundle is Json {
   id: Text,
   name: Text,
   uploaded_at: Moment,
@@ -38,9 +38,12 @@ fn own_bundle(state: State, id: Str, row: Bundle) -> OwnBundle {
 }
 
 // Someone else's bundle gets 404, as if it didn't exist.
-fn find_own(state: State, caller: SignedIn<Text>, id: Str) -> Bundle {
+fn find_own(state: State, viewer: Str, id: Str) -> Bundle {
+  claim succeeds == (state.catalog.bundles.row(id)?.advertiser == viewer)
+  claim if succeeds { state.catalog.bundles.row(id) == result }
+
   row = error.found(state.catalog.bundles.get(id))
-  if row.advertiser != caller.id { fail error.not_found() }
+  if row.advertiser != viewer { fail error.not_found() }
   row
 }
 
@@ -61,15 +64,26 @@ fn upload(caller: SignedIn<Text>, request: Request, form: multipart.Form) -> Res
 data OwnBundles is Json { bundles: List<OwnBundle>, next: Text? }
 
 fn list(caller: SignedIn<Text>, request: Request, query: PageQuery) -> OwnBundles {
-  database.read(request, state => {
-    rows = state.catalog.bundles.all_with_key(it => it.advertiser, caller.id).reversed()
-    page = rows.page(query.from, query.limit, (id, row) => own_bundle(state, id, row))
-    OwnBundles { bundles: page.items, next: page.next }
-  })
+  database.read(request, state => list_own(state, caller.id, query))
+}
+
+fn list_own(state: State, viewer: Str, query: PageQuery) -> OwnBundles {
+  claim every listed in result.bundles {
+    state.catalog.bundles.row(listed.id)?.advertiser == viewer
+  }
+
+  rows = state.catalog.bundles.all_with_key(it => it.advertiser, viewer).reversed()
+  page = rows.page(query.from, query.limit, (id, row) => (id, row))
+  bundles = page.items.map(((id, row)) => own_bundle(state, id, row))
+  OwnBundles { bundles, next: page.next }
 }
 
 fn show(caller: SignedIn<Text>, request: Request, id: Str) -> OwnBundle {
-  database.read(request, state => own_bundle(state, id, find_own(state, caller, id)))
+  database.read(request, state => show_own(state, caller.id, id))
+}
+
+pub fn show_own(state: State, viewer: Str, id: Str) -> OwnBundle {
+  own_bundle(state, id, find_own(state, viewer, id))
 }
 
 fn download(
@@ -79,6 +93,8 @@ fn download(
   id: Str,
   path: http.Rest,
 ) {
-  row = database.read(request, state => find_own(state, caller, id))
+  claim before downloads.send(_, sent, _, _) { find_own(viewer: caller.id, id: id) returned sent }
+
+  row = database.read(request, state => find_own(state, caller.id, id))
   downloads.send(request, row, path.text, edit out)
 }

@@ -20,6 +20,10 @@ pub BundleIndexes is store.Indexes<Text, Bundle> {
       @file.has(digest) == ((old @file).has(digest) or row.has(digest))
     }
 
+    claim every name: Text {
+      @advertiser.has(name) == ((old @advertiser).has(name) or name == row.advertiser)
+    }
+
     @advertiser.add_amount(row.advertiser, row.entries.size)
     @name.add_unique((row.advertiser, row.name))
     digests = row.digests()

@@ -11,6 +11,7 @@ import server/members
 import server/saved_state
 import ./accounts
 import ./advertising
+import ./privacy
 import ./queue
 import ./reviewing
 import ./roles

@@ -11,6 +11,8 @@ import ./tracing
 import ./weights
 
 pub fn add_routes(edit router: http.Router<Text>) {
+  claim before http.Router.adds(_, route, _) { route.entry is :staff }
+
   router.read("GET /review/queue", list_queue)
   router.read("GET /review/bundles", list_bundles)
 }

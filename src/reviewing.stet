@@ -11,6 +11,8 @@ import ./paging { PageQuery }
 import ./state { State, database }
 
 pub fn add_routes(edit router: http.Router<Text>) {
+  claim before http.Router.adds(_, route, _) { route.entry is :staff }
+
   router.read("GET /review/bundles/:id", show_bundle)
   router.stream("GET /review/bundles/:id/files/*", download)
   router.write("PUT /review/bundles/:id/verdict", give_verdict)

@@ -36,13 +36,15 @@ pub proof fn advertisers_release_nothing(before: State, after: State, id: Text) 
   }
 }
 
-data Ad is Json { files: List<Entry> }
+pub data Ad is Json { files: List<Entry> }
+
+pub fn show_ad(state: State, id: Str) -> Ad { Ad { files: find_served(state, id).entries } }
 
 fn show(_: Anyone, request: Request, id: Str) -> http.Response {
   claim if succeeds { find_served(id: id) returned _ }
 
-  ad = database.read(request, state => find_served(state, id))
-  http.json_of(200, Ad { files: ad.entries }).header("cache-control", "no-store")
+  ad = database.read(request, state => show_ad(state, id))
+  http.json_of(200, ad).header("cache-control", "no-store")
 }
 
 fn download(_: Anyone, edit out: http.Stream, request: Request, id: Str, path: http.Rest) {
