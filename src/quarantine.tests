@@ -1,45 +1,63 @@
 // Compares the server with a plain model that's written from README.md and calls none of its code.
 import codec
+import json { Json }
 import sha256
-import server/scenarios { TestClient, anonymous, kill, start }
+import server/scenarios { TestClient, anonymous, kill, power_loss, start }
 import ./clients { admin, judge, listed_ids, sign_up, undo_verdict, upload, with_server }
 
 type Person = ann | bo | cy
+const alias_count = 9  // With two of the people they make 11 advertisers, and with all three 12.
+const account_count = Person.all.size + alias_count
+
 type File = a | b | c | d
 type Files = [File; 3]  // They may repeat.
 
 // A number picks one of the ads so far.
 type Action =
   | upload(Person, Files)
+  | spread(File)  // Each alias uploads it, unless they have already.
   | condemn(u8)
   | clear(u8)
   | undo(u8)
   | trust(File)
   | distrust(File)
   | crash
+  | lose_power
 
 type Actions = List<Action> where it.size <= 16
 
 // A condemnation holds the number of ads that there were when it was given.
 type Judgment = undecided | cleared | condemned(Size)
-data Ad { id: Text, owner: Person, files: Files, judgment: Judgment = :undecided }
+data Ad { id: Text, account: Int, files: Files, judgment: Judgment = :undecided }
 data Model { ads: List<Ad> = [], trusted: List<File> = [] }
 
-fn Model.weight(self, file: File) -> Int {
-  if @trusted.has(file) { return 0 }
+fn has_uploaded(ads: [Ad], account: Int, file: File) -> Bool {
+  ads.any(ad => ad.account == account and ad.files.has(file))
+}
 
-  var rarity = 0
+// A condemned ad that has some file, and how many advertisers had that file at the time.
+data Source { id: Text, advertisers: Int }
+
+fn Model.sources(self, file: File) -> List<Source> {
+  var sources = List<Source>()
   for source in @ads {
     if source.files.has(file) and source.judgment is :condemned(ad_count) {
-      owners = Person.all.count(person => {
-        @ads[..ad_count].any(ad => ad.owner == person and ad.files.has(file))
-      })
-
-      rarity = max(rarity, 1000 / (9 + owners))
+      accounts = @ads[..ad_count].filter(ad => ad.files.has(file)).map(ad => ad.account)
+      sources.push(Source { id: source.id, advertisers: Set.of(accounts).size })
     }
   }
 
-  rarity * 2 / (2 + @ads.count(ad => ad.judgment is :cleared and ad.files.has(file)))
+  sources
+}
+
+fn Model.clearances(self, file: File) -> Int {
+  @ads.count(ad => ad.judgment is :cleared and ad.files.has(file))
+}
+
+fn Model.weight(self, file: File) -> Int {
+  if @trusted.has(file) { return 0 }
+  rarity = @sources(file).map(source => 1000 / (9 + source.advertisers)).max() else 0
+  rarity * 2 / (2 + @clearances(file))
 }
 
 fn Model.score(self, ad: Ad) -> Int {
@@ -54,15 +72,44 @@ fn Model.status(self, ad: Ad) -> Text {
   }
 }
 
-fn trust_path(file: File) -> Text { "/review/trusted/{codec.hex(sha256.sha256(file.name))}" }
+fn File.digest(self) -> Text { codec.hex(sha256.sha256(@name)) }
+fn trust_path(file: File) -> Text { "/review/trusted/{file.digest()}" }
+
+data Evidence is Json {
+  digest: Text,
+  weight: Int,
+  advertisers_when_condemned: Int?,
+  cleared_bundles: Int,
+  condemned_bundles: Int,
+  sources: List<Text>,
+}
+
+data Report is Json { status: Text, score: Int, evidence: List<Evidence> }
+
+fn Model.evidence(self, file: File) -> Evidence {
+  sources = @sources(file).sorted_by(source => source.advertisers)
+  Evidence {
+    digest: file.digest(),
+    weight: @weight(file),
+    advertisers_when_condemned: sources.first()?.advertisers,
+    cleared_bundles: @clearances(file),
+    condemned_bundles: sources.size,
+    sources: sources.first_items(10).map(source => source.id),
+  }
+}
+
+fn Model.add_ad(edit self, people: [TestClient], account: Int, files: Files) {
+  sent = List.filled_by(files.size, i => ("{i}.js", copy files[i].name))
+  id = upload(people[account], "ad {@ads.size}", sent).text_at("id")
+  @ads.push(Ad { id, account, files })
+}
 
 // Takes the action in both the model and the server.
 fn Model.act(edit self, action: Action, people: [TestClient], reviewer: TestClient) {
   match action {
-    :upload(owner, files) => {
-      sent = List.filled_by(files.size, i => ("{i}.js", copy files[i].name))
-      id = upload(people[Int(owner)], "ad {@ads.size}", sent).text_at("id")
-      @ads.push(Ad { id, owner, files })
+    :upload(owner, files) => @add_ad(people, Int(owner), files)
+    :spread(file) => for alias in Person.all.size..account_count {
+      if not has_uploaded(@ads, alias, file) { @add_ad(people, alias, [file; 3]) }
     }
     :condemn(number) => {
       ad_count = @ads.size
@@ -92,28 +139,79 @@ fn Model.act(edit self, action: Action, people: [TestClient], reviewer: TestClie
       kill()
       start([])
     }
+    :lose_power => {
+      power_loss()
+      start([])
+    }
   }
 }
 
-fn Model.expect_server_agrees(self, reviewer: TestClient) {
-  for ad in @ads {
-    report = reviewer.get("/review/bundles/{ad.id}")
-    expect report.text_at("status") == @status(ad) and report.int_at("score") == @score(ad)
-
-    shown =
-      List.filled_by(report.int_at("evidence.size"), i => report.int_at("evidence.{i}.weight"))
-    expect shown.sum() == @score(ad) and shown.reversed().is_sorted()
-
-    is_stopped = @status(ad) is "held" | "condemned"
-    expect anonymous().get("/ads/{ad.id}").status() == if is_stopped { 404 } else { 200 }
+fn Model.expect_same_reports(self, reviewer: TestClient) {
+  on_files = File.all.map(file => @evidence(file))
+  for expected in on_files {
+    expect json.decode<Evidence>(reviewer.get("/review/files/{expected.digest}").body) == expected
   }
 
-  held = @ads.filter(ad => @status(ad) == "held").sorted_by(ad => -@score(ad))
-  expect listed_ids(reviewer, "/review/queue?") == held.map(ad => ad.id)
+  for ad in @ads {
+    report = json.decode<Report>(reviewer.get("/review/bundles/{ad.id}").body)
+    expect report.status == @status(ad) and report.score == @score(ad)
+
+    counted =
+      on_files.filter(it => it.weight > 0 and ad.files.any(file => file.digest() == it.digest))
+    expect report.evidence.sorted_by(it => it.digest[..]) == counted.sorted_by(it => it.digest[..])
+    shown = report.evidence.map(it => it.weight)
+    expect shown.sum() == report.score and shown.reversed().is_sorted()
+
+    is_stopped = report.status is "held" | "condemned"
+    expect anonymous().get("/ads/{ad.id}").status() == if is_stopped { 404 } else { 200 }
+  }
+}
+
+fn ids_where(ads: [Ad], is_wanted: fn(Ad) -> Bool) -> List<Text> {
+  ads.filter(is_wanted).map(ad => ad.id)
+}
+
+fn Model.expect_same_lists(self, reviewer: TestClient) {
+  ranked = @ads.filter(ad => ad.judgment is :undecided).sorted_by(ad => -@score(ad))
+  expect listed_ids(reviewer, "/review/queue?limit=3")
+    == ids_where(ranked, ad => @status(ad) == "held")
+
+  // A queue changes only where `min_score` passes some ad's score.
+  for score in Set.of(ranked.map(ad => @score(ad))) {
+    for min_score in max(score, 1)..=score + 1 {
+      expect listed_ids(reviewer, "/review/queue?min_score={min_score}")
+        == ids_where(ranked, ad => @score(ad) >= min_score)
+    }
+  }
+
+  for source in @ads.filter(ad => ad.account < Person.all.size) {
+    weighted = source.files.filter(file => @weight(file) > 0)
+    expect listed_ids(reviewer, "/review/queue?min_score=1&related_to={source.id}")
+      == ids_where(ranked, ad => weighted.any(file => ad.files.has(file)))
+  }
+
+  for wanted in ["unreviewed", "held", "cleared", "condemned"] {
+    expect listed_ids(reviewer, "/review/bundles?status={wanted}&limit=5")
+      == ids_where(@ads.reversed(), ad => @status(ad) == wanted)
+  }
+}
+
+// Takes the opening actions, and then compares the server with the model after each of the others.
+fn expect_agreement(opening: [Action], actions: [Action]) {
+  with_server(() => {
+    (people, reviewer) = (List.filled_by(account_count, i => sign_up("account{i}")), admin())
+    var model = Model {}
+    for action in opening { model.act(action, people, reviewer) }
+    for action in actions {
+      model.act(action, people, reviewer)
+      model.expect_same_reports(reviewer)
+      model.expect_same_lists(reviewer)
+    }
+  })
 }
 
 // Enough ads share a file here that a few clearances take it across the threshold.
-const opening: List<Action> = [
+const shared_file: List<Action> = [
   :upload(:ann, [:a, :a, :b]),
   :upload(:ann, [:a; 3]),
   :condemn(0),
@@ -125,13 +223,34 @@ const opening: List<Action> = [
 
 test "the server agrees with a plain model" (actions: Actions) with scenarios {
   set_time_limit(5m)
-  with_server(() => {
-    (people, reviewer) = (Person.all.map(person => sign_up(person.name)), admin())
-    var model = Model {}
-    for action in opening { model.act(action, people, reviewer) }
-    for action in actions {
-      model.act(action, people, reviewer)
-      model.expect_server_agrees(reviewer)
-    }
-  })
+  expect_agreement(shared_file, actions)
+}
+
+// Ad 0 is condemned when 11 advertisers have its file, which is just enough to hold the others, and
+// ad 1 when 12 do, which isn't.
+const widespread_file: List<Action> = [
+  :upload(:ann, [:a, :a, :b]),
+  :upload(:bo, [:a, :a, :c]),
+  :spread(:a),
+  :condemn(0),
+  :upload(:cy, [:a; 3]),
+  :condemn(1),
+]
+
+test "the server agrees with the model where rarity decides" (actions: Actions) with scenarios {
+  set_time_limit(5m)
+  expect_agreement(widespread_file, actions)
+}
+
+test "a repeated condemnation keeps its count, and a renewed one doesn't" with scenarios {
+  lift = each(Action.undo(0), Action.clear(0))
+  expect_agreement(widespread_file, [:condemn(0), :lose_power, lift, :condemn(0)])
+}
+
+test "the evidence names ten sources, starting with the rarest and not the oldest" with scenarios {
+  later = List.filled_by(10, i => Action.condemn(u8(i)))
+  expect_agreement(
+    [:upload(:ann, [:a; 3]), :spread(:a), :condemn(9), :upload(:bo, [:a; 3])],
+    later + [:condemn(10)],
+  )
 }
