@@ -19,8 +19,12 @@ pub fn admin() -> TestClient { log_in("chief") }
 
 // Each file is a path and its content.
 pub fn upload(client: TestClient, name: Str, files: [(Text, Text)]) -> Reply {
+  upload_bytes(client, name, files.map(((path, content)) => (path, copy content.bytes)))
+}
+
+pub fn upload_bytes(client: TestClient, name: Str, files: [(Text, List<u8>)]) -> Reply {
   var parts: List<multipart.Part> = [:field("name", name)]
-  for (path, content) in files { parts.push(:file("file", path, "", content.bytes)) }
+  for (path, content) in files { parts.push(:file("file", path, "", content)) }
   form = multipart.encode(parts) catch _ { panic("the test's form can't be sent") }
   client.with_header("content-type", form.content_type)
     .call_with_bytes("POST", "/bundles", form.body)

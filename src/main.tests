@@ -3,7 +3,7 @@ import tasks
 import server/access_test { Customer }
 import server/request_search
 import server/scenarios {
-  anonymous, count_files_containing, count_writes_containing, kill, start, wait,
+  anonymous, count_files_containing, count_writes_containing, kill, power_loss, start, wait,
 }
 import server/two_worlds
 import ./bundle
@@ -105,6 +105,42 @@ test "whatever fails, an acknowledged bundle is kept and a retry doesn't save it
   })
 }
 
+// Bytes that aren't text, or that look like part of a form.
+const awkward_contents: List<List<u8>> = [
+  List.filled_by(256, i => u8(i)),
+  copy "\r\n--\r\n\r\n".bytes,
+  [0],
+  [],
+]
+
+test "any bytes come back unchanged by every route, after a power loss" (content: List<u8>) {
+  with_server(() => {
+    (ann, rae) = (sign_up("ann"), admin())
+    contents = awkward_contents + [content]
+
+    // The paths are in descending order, so sorting them moves each away from its part of the form.
+    files = List.filled_by(contents.size, i => ("{9 - i}.png", contents[i]))
+    id = clients.upload_bytes(ann, "sale", files).text_at("id")
+    power_loss()
+    start([])
+    for (path, sent) in files {
+      expect ann.get("/bundles/{id}/files/{path}").bytes() == sent
+      expect rae.get("/review/bundles/{id}/files/{path}").bytes() == sent
+      expect anonymous().get("/ads/{id}/files/{path}").bytes() == sent
+    }
+  })
+}
+
+test "whatever fails while a duplicate is dropped, the first copy is kept" {
+  with_server(() => {
+    (ann, bo) = (sign_up("ann"), sign_up("bo"))
+    id = upload(ann, "sale", [("a.js", "shared script")]).text_at("id")
+    _ = simulate(() => upload(bo, "sale", [("b.js", "shared script")]))
+    wait(1m)
+    expect ann.get("/bundles/{id}/files/a.js").body == "shared script"
+  })
+}
+
 test "an advertiser pages through their bundles, newest first" {
   with_server(() => {
     ann = sign_up("ann")
@@ -139,6 +175,17 @@ test "nobody else can tell that Ann has a held bundle" {
   })
 }
 
+test "only reviewers can tell how strong the evidence against a held bundle is" {
+  set_time_limit(5m)
+  two_worlds.run(with_server, worlds => {
+    (ann, rae) = (sign_up("ann"), admin())
+    clients.judge(rae, clients.submit(ann, ["script", "logo"]), "condemned")
+    _ = clients.submit(ann, ["script", "logo", "picture"])
+    path = "/review/trusted/{bundle.digest_of("logo")}"
+    _ = worlds.secretly(owner: rae, outsiders: [ann, anonymous()], () => rae.put(path, `{}`))
+  })
+}
+
 test "a file that's already stored is written like a new one, so that speed doesn't give it away" {
   with_server(() => {
     _ = upload(sign_up("ann"), "sale", [("a.js", "shared script")])
@@ -163,5 +210,22 @@ test "only an admin appoints and dismisses reviewers" {
     expect admin().delete(path).status() == 204
     expect rae.delete("/review/bundles/{id}/verdict").status() == 403
     expect clients.statuses(admin(), [id]) == ["condemned"]
+  })
+}
+
+test "a reviewer who's dismissed while clearing a bundle either clears it or is refused" {
+  with_server(() => {
+    joined = anonymous().post("/join", "name=rae&password=rae+password", :form)
+    (chief, rae, path) = (admin(), log_in("rae"), "/reviewers/{joined.text_at("id")}")
+    expect chief.put(path, "").status() == 204
+    id = clients.submit(chief, ["script"])
+    replies = simulate(only: [], () => tasks.map_index(2, i => {
+      if i == 0 { return chief.delete(path) }
+      rae.put("/review/bundles/{id}/verdict", `{"ruling":"cleared"}`)
+    }))
+
+    expect replies[0].status() == 204
+    is_cleared = clients.statuses(chief, [id]) == ["cleared"]
+    expect replies[1].status() == if is_cleared { 200 } else { 403 }
   })
 }

@@ -35,6 +35,34 @@ test "no cache may keep an ad, since it would outlive a hold" {
   })
 }
 
+test "a held ad's file can't be revalidated or resumed" {
+  with_server(() => {
+    ann = sign_up("ann")
+    path = "/ads/{submit(ann, ["trick", "picture"])}/files/0.js"
+    tag = anonymous().get(path).header("etag")
+    revalidating = anonymous().with_header("if-none-match", tag)
+    resuming = anonymous().with_header("if-range", tag).with_header("range", "bytes=1-")
+    expect revalidating.get(path).status() == 304 and resuming.get(path).status() == 206
+
+    judge(admin(), submit(ann, ["trick"]), "condemned")
+    expect revalidating.get(path).status() == 404 and resuming.get(path).status() == 404
+  })
+}
+
+test "a bad ad can be stopped when the disk is full" {
+  with_server(() => {
+    (ann, rae) = (sign_up("ann"), admin())
+    id = submit(ann, ["trick"])
+
+    // `set_disk_fault(:full)` would fail every write, even in the space that the store has
+    // reserved.
+    scenarios.main_host().edit_disk(disk => { disk.free_bytes = 0 })
+    expect clients.upload(ann, "filler", [("a.js", "filler")]).status() == 507
+    judge(rae, id, "condemned")
+    expect not is_served(id)
+  })
+}
+
 test "an advertiser is told of a hold, but not of the evidence" {
   with_server(() => {
     (ann, bo) = (sign_up("ann"), sign_up("bo"))
