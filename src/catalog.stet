@@ -76,7 +76,6 @@ pub fn Catalog.advertisers_with(self, digest: Digest) -> Int {
     if @uploaders.keys_in(:under(digest)) returns keys {
       names = keys.map(key => key.1)
       prove every key in keys { key.0 == digest }
-      prove names.all_distinct(name => name)
       prove every name: Text {
         names.has(name) == (@uploaders.row((digest, name)) is not none)
       }

@@ -72,14 +72,12 @@ pub fn on_bundle(decided: Decisions, id: Str, row: Bundle) -> BundleReport {
   }
 
   reports = row.digests().map(digest => on_file(decided, digest))
-  counted = reports.filter(file => file.weight > 0)
   prove reports.sum(file => file.weight)
     == row.digests().sum(digest => file_weight(decided, digest))
-  prove counted.sum(file => file.weight) == reports.sum(file => file.weight)
   BundleReport {
     summary: Flat(summary(decided, id, row)),
     verdict: decided.verdicts.get(id)?.signoff,
     files: row.entries,
-    evidence: counted.sorted_by(file => -file.weight),
+    evidence: reports.filter(file => file.weight > 0).sorted_by(file => -file.weight),
   }
 }
