@@ -8,6 +8,8 @@
 - **Should new evidence reopen a cleared bundle?** Here it doesn't: a reviewer's verdict stands until
   a reviewer changes it.
 - **May an ad run before anyone has reviewed it?** Here it may, unless it's held.
+- **May a reviewer judge their own bundle?** Here they may, so rule 4 doesn't bind an advertiser who
+  has been made a reviewer.
 - **Are the weights right?** The spec gives no numbers. Those in README.md are a guess that hasn't
   been tried on real ads.
 

@@ -69,18 +69,52 @@ all their bundles. A name may have 200 bytes, a path 255 and a reason 2,000.
 
 ## What's checked
 
-**Proved,** taking the store's word for its tables and indexes:
-- A trusted file adds nothing to a bundle's score, and nor does one that no standing condemnation
-  lists. So a held bundle always has an untrusted file that a condemnation lists.
-- A bundle is held exactly when it has no verdict and the standing decisions score it 50 or more.
-  Reversing a verdict removes that decision and no other.
-- A rarer file never weighs less, and more clearances never add weight. A bundle scores at least as
-  much as its heaviest file, however it's padded. Counting advertisers and clearances is only tested.
-- The lookup behind `/ads` finds exactly the bundles that are neither held nor condemned.
+The numbers are those of the rules in NOTES.md. The proofs take the server library's word for its
+tables, indexes and sign-in, and say nothing of a request that panics.
 
-**Checked before every change is saved:** only reviewers make decisions, a verdict lists exactly its
-bundle's files, a bundle's files are stored under their digests, and bundles and files never change.
+**Proved of every change,** including those of routes that are added later:
+- Only reviewers and admins change a verdict or a file's trust (6). Anyone else's change leaves every
+  decision and stored bundle as it was, so it can't get a held or condemned ad served (4).
+- Each verdict is on a stored bundle, and lists exactly its files (2).
+- The table from which advertisers are counted agrees with the stored bundles (5).
+- A bundle belongs to whoever uploaded it, and the records of bundles and files never change (7).
 
-**Only tested:** the exact scores, the evidence and the queue (against a plain model), that later
-uploads release nothing, who may use each route, that identical files are stored once, and what
-survives races, crashes and a failing disk.
+All but the count's table are also checked before each change is saved.
+
+**Proved of the scoring:**
+- A bundle is held exactly when it has no verdict and scores 50 or more. Its score counts each
+  distinct file once, by the formula above, so padding doesn't lower it.
+- A trusted file adds nothing (1), and nor does one that's in no condemned bundle. So a held bundle
+  always shares an untrusted file with a stored bundle that stands condemned (2).
+- Giving or reversing a verdict, and trusting a file or ceasing to, change that decision and no
+  other. A file's clearances are exactly the standing ones, so a reversal takes its discount away (3).
+- A new ruling saves how many different advertisers have each file, and a repeated one keeps its
+  counts. A rarer file never weighs less, and more clearances never add weight (5).
+
+**Proved of the lookups behind the routes:**
+- `/ads` finds the bundle that was asked for exactly when it's neither held nor condemned, and a
+  download there is taken only from that bundle (4).
+- The queue's search finds each bundle that has no verdict and reaches `min_score`, once and with its
+  true score, and no others. At 50, those are exactly the held ones. The search for `related_to` finds
+  exactly the bundles that share a weighted file.
+- The weights in a bundle's evidence are those of its own files, and add up to its score.
+- The `/review` routes need a reviewer, and an advertiser lists and downloads only their own bundles.
+  What `GET /bundles/:id` finds, or how it refuses, depends only on the caller's own bundle and its
+  status. For `GET /ads/:id`, it depends only on a served ad's files (6). That doesn't cover timing,
+  an upload's reply or a download's headers. NOTES.md lists the known leaks.
+
+**Only checked at run time:**
+- That a new bundle's files are stored, before each change is saved.
+- That the count of advertisers in a weight is one that a standing condemnation saved for that file,
+  on every lookup (3).
+
+**Only tested:**
+- That this count is the *lowest* of them, since the store's index hides its order from proofs. So
+  where a file's condemnations have different counts, the exact weight before and after a reversal
+  is only tested.
+- That the routes pass on what was asked and send what was found, the lists' order, pages and filters,
+  and the evidence's counts and `sources`. A plain model is compared with the reviewers' and `/ads`
+  routes on generated histories, with up to 12 advertisers.
+- That no route's reply gives away another advertiser's held bundle, or how strong the evidence is.
+- That files come back byte for byte and identical ones are stored once (7), and what survives races,
+  crashes, power losses and a failing or full disk.

@@ -24,6 +24,7 @@ fn known_weight(decided: Decisions, digest: Digest) -> Weight? {
   weight(decided.facts_about(digest))
 }
 
+// A file's weight, for claims. Code calls `weigh`.
 pub spec fn file_weight(decided: Decisions, digest: Digest) -> Int {
   opaque
 

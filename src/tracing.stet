@@ -95,6 +95,7 @@ pub fn related_ids(state: State, source: Bundle) -> Set<Text> {
   related
 }
 
+// The files that two lists share add up the same, whichever list is walked.
 proof fn sum_of_shared(a: [Digest], b: [Digest], f: fn(Digest) -> Int) {
   require a.all_distinct(digest => digest), b.all_distinct(digest => digest)
   claim a.sum(digest => if b.has(digest) { f(digest) } else { 0 })
@@ -112,6 +113,7 @@ proof fn sum_of_one(files: [Digest], one: Digest, f: fn(Digest) -> Int) {
     == if files.has(one) { f(one) } else { 0 }
 }
 
+// Only condemned files have any weight, so starting from them misses nothing.
 proof fn scores_agree(state: State, id: Text, row: Bundle, condemned: [Digest]) {
   require state.catalog.bundles.row(id) == row, condemned.all_distinct(digest => digest)
   require every digest: Digest { condemned.has(digest) == state.decisions.condemns(digest) }
