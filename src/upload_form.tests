@@ -1,4 +1,4 @@
-import server/scenarios { Reply, TestClient }
+import server/scenarios { Reply, TestClient, anonymous }
 import ./clients { sign_up, with_server }
 
 with scenarios
@@ -30,5 +30,51 @@ test "a path that no download could ask for is refused" {
     latin1_path: List<u8> = ['c', 'a', 'f', 0xe9]
     expect post_form(ann, "sale", [(file_at(latin1_path), "script")]).status() == 400
     expect post_form(ann, "sale", [(file_at("img/café;v2.png"), "picture")]).status() == 201
+  })
+}
+
+// What a browser leaves unescaped in a link's path.
+const unescaped = ascii_set_where(c => c.is_letter() or c.is_digit() or "/-._~!$&'()*+,;=:@".has(c))
+
+// Uploads a file, and returns whether it was accepted. If so, a link to it has to work.
+fn expect_served_if_accepted(client: TestClient, path: [u8]) -> Bool {
+  reply = post_form(client, bundle.digest_of(path), [(file_at(path), "script")])
+  if reply.status() == 400 { return false }
+  link = "/ads/{reply.text_at("id")}/files/{path.percent_encode(unescaped)}"
+  expect anonymous().get(link).body == "script"
+  true
+}
+
+test "whatever byte a path has, it's refused or its file is served there" {
+  shape = each("X", "aXb", "aX/b", "a/X", "..X", "X..", "a/.Xb")
+  with_server(() => {
+    ann = sign_up("ann")
+    for number in 0..=128 {
+      byte = u8(number)
+      is_accepted = expect_served_if_accepted(ann, shape.bytes.replace("X", [byte]))
+      if byte is ' '..='~' and not `/\.;`.has(byte) { expect is_accepted }
+    }
+  })
+}
+
+table Piece | written: Str {
+  letter    | "a"
+  accented  | "é"
+  dot       | "."
+  slash     | "/"
+  semicolon | ";"
+  space     | " "
+  hex_dot   | "%2e"
+  hex_slash | "%2F"
+}
+
+type Pieces = List<Piece> where it.size <= 6
+
+test "any path is refused, or its file is served there" (paths: [Pieces; 16]) {
+  with_server(() => {
+    ann = sign_up("ann")
+    for pieces in paths {
+      _ = expect_served_if_accepted(ann, pieces.map(piece => piece.written).join(""))
+    }
   })
 }
