@@ -28,6 +28,9 @@
 - Bundles and accounts can't be edited or deleted, since any bundle may be needed as evidence.
 - Sharing isn't wholly secret from someone who has the same bytes: identical files have the same
   ETag, and only the first advertiser to upload a file is charged quota for it.
+- An upload is refused if a link couldn't reach one of its paths. So a path is UTF-8 with no
+  backslash, control character or U+FFFD, and no part that's empty, `.` or `..`. Only its last part
+  may have a semicolon, and not one that sets off a `.` or a `..`.
 - A dismissed reviewer's decisions stand.
 - Repeating a ruling replaces its reason and reviewer, but keeps its counts of advertisers. Reversing
   it and giving it again counts them afresh. Only the standing verdict is kept.

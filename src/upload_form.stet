@@ -6,6 +6,17 @@ import ./bundle { Entry, FilePath, Name, max_files }
 // The entries are sorted by path, so the order of the form's parts doesn't matter.
 pub data Upload { name: Name, entries: List<Entry> }
 
+// Whether a link to the name that the client sent would reach the file. This isn't part of
+// FilePath, because a stored bundle that broke it could no longer be read.
+fn is_downloadable(path: FilePath) -> Bool {
+  // The form's reader puts this in place of a control character or invalid UTF-8.
+  if path.contains("\u{fffd}") { return false }
+
+  // The router refuses a semicolon in a folder's name, or one that sets off a "." or a "..".
+  name = path.cut_last('/').1 else path
+  not path.trim_suffix(name).has(';') and name.split(';').all(part => part is not "." | "..")
+}
+
 pub fn parse(form: multipart.Form) -> Upload {
   given_name = error.check_field("name", form.fields.get("name"), "is needed")
   name = error.check_field("name", Name.of(given_name), "must be 1 to 200 bytes")
@@ -15,6 +26,7 @@ pub fn parse(form: multipart.Form) -> Upload {
   for file in form.files {
     path = FilePath.of(file.header.client_file_name)
       else fail error.bad_request("a file's name must be a relative path of up to 255 bytes")
+    error.check(is_downloadable(path), "a file's name has a character that a URL can't have there")
     error.check(entries.all(entry => entry.path != path), "two files have the same path")
     entries.push(Entry { path, digest: bundle.digest_of(file.content), size: file.content.size })
   }
