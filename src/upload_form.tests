@@ -78,3 +78,12 @@ test "any path is refused, or its file is served there" (paths: [Pieces; 16]) {
     }
   })
 }
+
+test "a file that's sent without a file name is refused, and not left out" {
+  with_server(() => {
+    ann = sign_up("ann")
+    unnamed = each(`name=file`, `name=file; filename=""`)
+    reply = post_form(ann, "sale", [(file_at("a.png"), "picture"), (copy unnamed.bytes, "script")])
+    expect reply.status() == 400
+  })
+}
