@@ -18,6 +18,21 @@ fn is_downloadable(path: FilePath) -> Bool {
 }
 
 pub fn parse(form: multipart.Form) -> Upload {
+  // The upload has all that was sent, and nothing else.
+  claim if succeeds {
+    every field in form.fields.all { field.0 == "name" }
+  }
+
+  claim if succeeds {
+    result.entries.size == form.files.size and every file in form.files {
+      any entry in result.entries {
+        entry.path == file.header.client_file_name
+          and entry.digest == bundle.digest_of(file.content)
+          and entry.size == file.content.size
+      }
+    }
+  }
+
   given_name = error.check_field("name", form.fields.get("name"), "is needed")
   name = error.check_field("name", Name.of(given_name), "must be 1 to 200 bytes")
   error.check(1 <= form.files.size <= max_files, "a bundle has 1 to {max_files} files")
