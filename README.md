@@ -50,7 +50,7 @@ a bundle if up to 11 advertisers had it, and three cleared ads are enough to sto
 |-|-|-|
 | Anyone | `POST /join`, `POST /login` | Takes `name` and `password`, and returns an `id` and a bearer `token` |
 | | `GET /ads/:id`, `GET /ads/:id/files/PATH` | Serves an ad's file list or a file. It's 404 while the ad is held or condemned |
-| Advertiser | `POST /bundles` | Takes a multipart form with a `name` and files, whose file names are their paths. The same name again gets 200 with the same files, and 409 with others |
+| Advertiser | `POST /bundles` | Takes a multipart form with a `name` and files, whose file names are their paths. Any other part gets 400. The same name again gets 200 with the same files, and 409 with others |
 | | `GET /bundles`, `GET /bundles/:id`, `GET /bundles/:id/files/PATH` | Their own bundles and statuses, without evidence |
 | | `POST /logout` | Ends the session |
 | Reviewer | `GET /review/queue` | The held bundles, highest score first. `min_score=1` adds weaker matches, and `related_to=ID` keeps those that share a weighted file with that bundle |

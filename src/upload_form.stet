@@ -37,6 +37,10 @@ pub fn parse(form: multipart.Form) -> Upload {
   name = error.check_field("name", Name.of(given_name), "must be 1 to 200 bytes")
   error.check(1 <= form.files.size <= max_files, "a bundle has 1 to {max_files} files")
 
+  // A file that has no file name is read as a field.
+  has_only_name = form.fields.all.all(field => field.0 == "name")
+  error.check(has_only_name, "each part but `name` must have a file name")
+
   var entries = List<Entry>()
   for file in form.files {
     path = FilePath.of(file.header.client_file_name)
