@@ -105,15 +105,17 @@ data BundleQuery is http.Query {
 }
 
 fn list_bundles(_: Staff<Text>, request: Request, query: BundleQuery) -> Summaries {
-  database.read(request, state => {
-    page = state.catalog.bundles.all().reversed().page(query.from, query.limit, (id, row) => {
-      if query.status is some(wanted) and quarantine.status(state.decisions, id, row) != wanted {
-        return none
-      }
+  database.read(request, state => bundles_page(state, query))
+}
 
-      some(evidence.summary(state.decisions, id, row))
-    })
+fn bundles_page(state: State, query: BundleQuery) -> Summaries {
+  page = state.catalog.bundles.all().reversed().page(query.from, query.limit, (id, row) => {
+    if query.status is some(wanted) and quarantine.status(state.decisions, id, row) != wanted {
+      return none
+    }
 
-    Summaries { bundles: page.items, next: page.next }
+    some(evidence.summary(state.decisions, id, row))
   })
+
+  Summaries { bundles: page.items, next: page.next }
 }

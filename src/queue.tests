@@ -1,5 +1,7 @@
+import tasks
 import server/scenarios
 import ./clients { admin, judge, listed_ids, sign_up, submit, with_server }
+import ./fixtures { add_bundle, reviewer_tx }
 
 with scenarios
 
@@ -37,4 +39,19 @@ test "a widespread file is too weak to hold a bundle, but reviewers can still fi
     expect listed_ids(rae, "/review/queue?") == []
     expect listed_ids(rae, "/review/queue?min_score=1") == ids[1..]
   })
+}
+
+test "a cleared bundle is found among 2,000 large ones, in the time that a request gets" {
+  set_time_limit(2m)
+  var state = State {}
+  id = add_bundle(edit state.catalog, "ann", ["shoes"])
+  state.decisions.judge(reviewer_tx(), state.catalog, id, :cleared, "")
+  files = List.filled_by(200, i => "file {i}")
+  for i in 0..2_000 { _ = add_bundle(edit state.catalog, "account {i % 4}", files) }
+
+  page = tasks.isolated(limits: tasks.Limits { cpu: :total(250ms) }, () => {
+    bundles_page(state, BundleQuery { status: :cleared })
+  })
+
+  expect page.bundles.map(listed => listed.id) == [id]
 }
