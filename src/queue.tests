@@ -2,6 +2,7 @@ import tasks
 import server/scenarios
 import ./clients { admin, judge, listed_ids, sign_up, submit, with_server }
 import ./fixtures { add_bundle, reviewer_tx }
+import ./decisions
 
 with scenarios
 
@@ -54,4 +55,36 @@ test "a cleared bundle is found among 2,000 large ones, in the time that a reque
   })
 
   expect page.bundles.map(listed => listed.id) == [id]
+}
+
+// Returns the ids on all the pages of a list. Each page gets the time that a request does.
+fn ids_listed_in_time(state: State, status: Status?) -> List<Text> {
+  var ids = List<Text>(), query = BundleQuery { status }
+  loop {
+    limits = tasks.Limits { cpu: :total(250ms) }
+    page = tasks.isolated(limits: limits, () => bundles_page(state, query))
+    ids.extend(page.bundles.map(listed => listed.id))
+    query.from = page.next else return ids
+  }
+}
+
+test "every list of bundles is whole and on time, whatever crowd it has to pass" {
+  set_time_limit(5m)
+  crowd = List.filled(1_000, each(Status.all))
+  var state = State {}, added = List<(Text, Status)>()
+  for i, status in Status.all.map(status => status) + crowd {
+    theme = if status is :held | :condemned { "trick" } else { "shoes" }
+    files = List.filled_by(200, number => "{theme} {number}")
+    id = add_bundle(edit state.catalog, "account {i % 3}", files)
+    added.push((id, status))
+    if decisions.Ruling.from_name(status.name) is some(ruling) {
+      state.decisions.judge(reviewer_tx(), state.catalog, id, ruling, "")
+    }
+  }
+
+  added.reverse()
+  expect ids_listed_in_time(state, none) == added.map(it => it.0)
+  for wanted in Status.all {
+    expect ids_listed_in_time(state, wanted) == added.filter(it => it.1 == wanted).map(it => it.0)
+  }
 }
