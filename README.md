@@ -61,8 +61,10 @@ a bundle if up to 11 advertisers had it, and three cleared ads are enough to sto
 | | `PUT`, `DELETE /review/trusted/:digest` | Trusts a file, given `{}` or a `reason`, or stops trusting it |
 | Admin | `PUT`, `DELETE /reviewers/:id` | Appoints or dismisses a reviewer |
 
-Lists take a `limit` of up to 200, and `from`, which is the previous page's `next`. Files are sent as
-downloads, with scripts, HTML and CSS as plain text, so that an ad can't run as part of this site.
+Lists take a `limit` of up to 200, and `from`, which is the previous page's `next`. Go on until there's
+no `next`, since a page may be short, or for the status `held` or `unreviewed` even empty. Files are
+sent as downloads, with scripts, HTML and CSS as plain text, so that an ad can't run as part of this
+site.
 
 An upload may have 200 files and 10 MiB. An advertiser may store 1 GiB, and list 100,000 files over
 all their bundles. A name may have 200 bytes, a path 255 and a reason 2,000.

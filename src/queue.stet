@@ -1,8 +1,12 @@
 // The routes by which reviewers find the bundles to look at.
 import error
 import json { Json }
+import system
 import server/http { Request, Staff }
+import server/store
 import server/verbs { Verbs }
+import ./bundle { Bundle }
+import ./decisions { Ruling }
 import ./evidence { Summary }
 import ./paging { PageSize }
 import ./quarantine { Status }
@@ -109,13 +113,47 @@ fn list_bundles(_: Staff<Text>, request: Request, query: BundleQuery) -> Summari
 }
 
 fn bundles_page(state: State, query: BundleQuery) -> Summaries {
-  page = state.catalog.bundles.all().reversed().page(query.from, query.limit, (id, row) => {
-    if query.status is some(wanted) and quarantine.status(state.decisions, id, row) != wanted {
-      return none
+  match query.status {
+    some(:condemned) => judged_page(state, :condemned, query)
+    some(:cleared) => judged_page(state, :cleared, query)
+    some(:held | :unreviewed) | none => scanned_page(state, query)
+  }
+}
+
+// A page ends early once it has read this much of the bundles, since it has to weigh all their
+// files. That's up to about 4,000 files.
+const max_bytes_scored = 512 << 10
+
+fn judged_page(state: State, ruling: Ruling, query: BundleQuery) -> Summaries {
+  verdicts = state.decisions.verdicts.all_with_key(it => it.ruling, ruling.name).reversed()
+  page = verdicts.page(
+    query.from,
+    query.limit,
+    (id, _) => (id, state.catalog.bundles.get(id) else panic("a verdict is on a stored bundle")),
+    max_bytes_scored,
+  )
+
+  bundles = page.items.map(((id, row)) => evidence.summary(state.decisions, id, row))
+  Summaries { bundles, next: page.next }
+}
+
+fn newest_bundles(state: State, from: Str, limit: Int) -> store.Page<(Text, Bundle)> {
+  state.catalog.bundles.all().reversed().page(from, limit, (id, row) => (id, row), max_bytes_scored)
+}
+
+// Holds aren't saved, so no index has these statuses, and a page may end before it finds a match.
+fn scanned_page(state: State, query: BundleQuery) -> Summaries {
+  scanned = newest_bundles(state, query.from, system.no_limit)
+  var bundles = List<Summary>()
+  for at, (id, row) in scanned.items {
+    if bundles.size == query.limit {
+      return Summaries { bundles, next: newest_bundles(state, query.from, at).next }
     }
 
-    some(evidence.summary(state.decisions, id, row))
-  })
+    if query.status is none or query.status == quarantine.status(state.decisions, id, row) {
+      bundles.push(evidence.summary(state.decisions, id, row))
+    }
+  }
 
-  Summaries { bundles: page.items, next: page.next }
+  Summaries { bundles, next: scanned.next }
 }

@@ -2,7 +2,6 @@ import tasks
 import server/scenarios
 import ./clients { admin, judge, listed_ids, sign_up, submit, with_server }
 import ./fixtures { add_bundle, reviewer_tx }
-import ./decisions
 
 with scenarios
 
@@ -74,10 +73,14 @@ test "every list of bundles is whole and on time, whatever crowd it has to pass"
   var state = State {}, added = List<(Text, Status)>()
   for i, status in Status.all.map(status => status) + crowd {
     theme = if status is :held | :condemned { "trick" } else { "shoes" }
-    files = List.filled_by(200, number => "{theme} {number}")
+
+    // This state is never saved. Past some 20,000 condemned files, that makes each lookup count as
+    // many times slower than it is on a server.
+    file_count = if status is :condemned { 20 } else { 200 }
+    files = List.filled_by(file_count, number => "{theme} {number}")
     id = add_bundle(edit state.catalog, "account {i % 3}", files)
     added.push((id, status))
-    if decisions.Ruling.from_name(status.name) is some(ruling) {
+    if Ruling.from_name(status.name) is some(ruling) {
       state.decisions.judge(reviewer_tx(), state.catalog, id, ruling, "")
     }
   }
