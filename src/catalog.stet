@@ -24,6 +24,10 @@ pub BundleIndexes is store.Indexes<Text, Bundle> {
       @advertiser.has(name) == ((old @advertiser).has(name) or name == row.advertiser)
     }
 
+    claim every key: (Text, Text) {
+      @name.has(key) == ((old @name).has(key) or key == (row.advertiser, row.name))
+    }
+
     @advertiser.add_amount(row.advertiser, row.entries.size)
     @name.add_unique((row.advertiser, row.name))
     digests = row.digests()
@@ -97,6 +101,10 @@ pub fn Catalog.add_files(edit self, sent: [attachments.File]) {
     }
   }
 
+  claim every digest: Digest {
+    if sent.any(file => file.sha256 == digest) { @files.row(digest) is not none }
+  }
+
   for file in sent {
     digest = Digest(file.sha256)
     if not @files.has(digest) { @files.insert(digest, file) }
@@ -111,6 +119,11 @@ pub fn Catalog.add_bundle(edit self, edit tx: Tx, name: Name, entries: [Entry]) 
   claim if (old self).is_valid() { @is_valid() }
   claim if succeeds {
     @bundles.row(result.id) == result.bundle and result.bundle.entries == entries
+  }
+
+  // A retry never gets someone else's bundle.
+  claim if succeeds {
+    result.bundle.advertiser == tx.user_id and result.bundle.name == name
   }
 
   if @bundles.find(it => it.name, (tx.user_id, name)) is some((id, earlier)) {

@@ -114,6 +114,10 @@ pub fn Decisions.judge(
 ) {
   claim succeeds == (uploads.bundles.row(id) is not none)
   claim if succeeds { @verdicts.row(id)?.ruling == ruling }
+  claim if succeeds {
+    @verdicts.row(id)?.signoff == Signoff { reviewer: tx.user_id, at: tx.now, reason }
+  }
+
   claim @verdicts.differs_only_at(old @verdicts, id) and identical(@trusted, old @trusted)
   claim if fails { identical(self, old self) }
 
