@@ -7,5 +7,10 @@ limits src/main.stet
   // `including` lets an operator link a subfolder to another disk, which they name in MORE_DATA.
   may edit ($DATA or data) including $MORE_DATA
   nobody may use saved_state.Tx.skip_proof
+  // `State.rules` can't see roles change, so only a member of staff may give one.
+  nobody may use members.allowed_by_app
+  only src/accounts may use members.set_role
+  // The claims on downloads are about `downloads.send`, so nothing else may send a stored file.
+  only src/downloads may use attachments.send, attachments.show
   // Only the reviewers' routes may read evidence.
   only src/queue, src/reviewing may use src/evidence.stet, src/tracing.stet
