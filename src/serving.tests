@@ -1,3 +1,4 @@
+import runtime
 import tasks
 import server/scenarios { anonymous }
 import ./clients { admin, judge, sign_up, submit, undo_verdict, with_server }
@@ -103,5 +104,27 @@ test "whatever fails, a verdict and its holds take effect together" {
     reply = simulate(() => rae.put("/review/bundles/{original}/verdict", `{"ruling":"condemned"}`))
     expect is_served(related) == is_served(original)
     if reply.end is :status(200) { expect not is_served(original) }
+  })
+}
+
+test "a reviewer can log in and change any decision when the disk or the memory is full" {
+  is_disk_full = each(true, false)
+  with_server(() => {
+    ann = sign_up("ann")
+    (original, related) = (submit(ann, ["trick"]), submit(ann, ["trick", "picture"]))
+    if is_disk_full {
+      scenarios.main_host().edit_disk(disk => { disk.free_bytes = 0 })
+    } else {
+      runtime.simulate_memory_shortage(true)
+    }
+
+    expect clients.upload(ann, "filler", [("a.js", "filler")]).status() == 507
+    (rae, trust_path) = (admin(), "/review/trusted/{bundle.digest_of("trick")}")
+    judge(rae, original, "condemned")
+    expect rae.put(trust_path, `{}`).status() == 200 and is_served(related)
+    expect rae.delete(trust_path).status() == 200 and not is_served(related)
+    judge(rae, related, "cleared")
+    undo_verdict(rae, related)
+    expect not is_served(related)
   })
 }
