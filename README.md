@@ -61,13 +61,15 @@ a bundle if up to 11 advertisers had it, and three cleared ads are enough to sto
 | | `PUT`, `DELETE /review/trusted/:digest` | Trusts a file, given `{}` or a `reason`, or stops trusting it |
 | Admin | `PUT`, `DELETE /reviewers/:id` | Appoints or dismisses a reviewer |
 
-Lists take a `limit` of up to 200, and `from`, which is the previous page's `next`. Go on until there's
-no `next`, since a page may be short, or for the status `held` or `unreviewed` even empty. Files are
-sent as downloads, with scripts, HTML and CSS as plain text, so that an ad can't run as part of this
-site.
+Lists take a `limit` of up to 200, and `from`, which is the previous page's `next`. Go on until
+there's no `next`, since a page may be short, and with `status=held` or `status=unreviewed` even empty.
 
-An upload may have 200 files and 10 MiB. An advertiser may store 1 GiB, and list 100,000 files over
-all their bundles. A name may have 200 bytes, a path 255 and a reason 2,000.
+Files are sent as downloads, with scripts, HTML and CSS as plain text, so that an ad can't run as part
+of this site.
+
+An upload may have 200 files and 10 MiB, counting the form's own headers. An advertiser may store
+1 GiB, and list 100,000 files over all their bundles. A name may have 200 bytes, a path 255 and a
+reason 2,000.
 
 ## What's checked
 
@@ -81,7 +83,13 @@ tables, indexes and sign-in, and say nothing of a request that panics.
 - The table from which advertisers are counted agrees with the stored bundles (5).
 - A bundle belongs to whoever uploaded it, and the records of bundles and files never change (7).
 
-All but the count's table are also checked before each change is saved.
+All but the count's table are also checked before each change is saved. These don't cover who's made a
+reviewer. That only admins do so is tested, and package.stet lets only src/accounts.stet set a role.
+
+**Proved of an upload (7):**
+- A form that's accepted gives one entry for each of its files, with that file's path, digest and size,
+  and has no other part but its name.
+- Each file that's handed to the catalog ends up stored, and a retry gets only the caller's own bundle.
 
 **Proved of the scoring:**
 - A bundle is held exactly when it has no verdict and scores 50 or more. Its score counts each
@@ -93,14 +101,14 @@ All but the count's table are also checked before each change is saved.
 - A new ruling saves how many different advertisers have each file, and a repeated one keeps its
   counts. A rarer file never weighs less, and more clearances never add weight (5).
 
-**Proved of the lookups behind the routes:**
+**Proved of the lookups behind today's routes:**
 - `/ads` finds the bundle that was asked for exactly when it's neither held nor condemned, and a
-  download there is taken only from that bundle (4).
+  download there sends only the stored file at that path in that bundle (4).
 - The queue's search finds each bundle that has no verdict and reaches `min_score`, once and with its
   true score, and no others. At 50, those are exactly the held ones. The search for `related_to` finds
   exactly the bundles that share a weighted file.
 - The weights in a bundle's evidence are those of its own files, and add up to its score.
-- The `/review` routes need a reviewer, and an advertiser lists and downloads only their own bundles.
+- The `/review` routes are for staff, and an advertiser lists and downloads only their own bundles.
   What `GET /bundles/:id` finds, or how it refuses, depends only on the caller's own bundle and its
   status. For `GET /ads/:id`, it depends only on a served ad's files (6). That doesn't cover timing,
   an upload's reply or a download's headers. NOTES.md lists the known leaks.
@@ -114,6 +122,9 @@ All but the count's table are also checked before each change is saved.
 - That this count is the *lowest* of them, since the store's index hides its order from proofs. So
   where a file's condemnations have different counts, the exact weight before and after a reversal
   is only tested.
+- That staff means reviewers and admins, and that every path that's accepted can be downloaded.
+- That a page of `/review/bundles` fits in a request's CPU time, among a thousand large bundles.
+  The queue has no such bound, and takes longer the more bundles have a condemned file.
 - That the routes pass on what was asked and send what was found, the lists' order, pages and filters,
   and the evidence's counts and `sources`. A plain model is compared with the reviewers' and `/ads`
   routes on generated histories, with up to 12 advertisers.

@@ -22,7 +22,7 @@ fn sign_off(tx: Tx, reason: Reason) -> Signoff {
 }
 
 // One of a judged bundle's files, and how many advertisers had it at the time. The count is saved
-// so that a banned ad can't make its files look common by coming back under many accounts.
+// so that a banned ad can't weaken this verdict by coming back under many accounts.
 pub data JudgedFile { digest: Digest, advertisers: AdvertiserCount }
 
 pub data Verdict { ruling: Ruling, signoff: Signoff, files: List<JudgedFile> }
