@@ -83,6 +83,15 @@ test "a banned ad can't free itself by returning under many accounts" {
   })
 }
 
+test "an ad that was banned under twelve accounts can't return under another" {
+  with_server(() => {
+    rae = admin()
+    banned = List.filled_by(12, i => submit(sign_up("alias{i}"), ["trick"]))
+    for id in banned { judge(rae, id, "condemned") }
+    expect not is_served(submit(sign_up("ann"), ["trick"]))
+  })
+}
+
 test "copies that arrive while the verdict is being given are held" {
   with_server(() => {
     (people, rae) = ([sign_up("ann"), sign_up("bo")], admin())
