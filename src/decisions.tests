@@ -52,6 +52,66 @@ test "the fewest advertisers apply, however many digits or bytes the counts have
   expect decided.facts_about(script).advertisers_when_condemned is none
 }
 
+type Account = Int where 0 <= it <= 3
+type Crowd = Int where 1 <= it <= 40
+
+// A number picks one of the bundles so far, counting back from the newest.
+type Step = upload(Account) | judge(u8, Ruling) | undo(u8)
+
+// Bundles that all have the script, and the decisions on them.
+data History {
+  uploads: Catalog = Catalog(),
+  decided: Decisions = Decisions(),
+  ids: List<Text> = [],
+}
+
+// It starts with a bundle from each of a crowd of advertisers.
+fn History.new(crowd: Crowd, steps: [Step]) -> History {
+  var history = History {}
+  for account in 0..crowd { _ = history.upload(account) }
+  for step in steps { history.apply(step) }
+  history
+}
+
+fn History.upload(edit self, account: Int) -> Text {
+  id = add_bundle(edit @uploads, "account {account}", ["script"])
+  @ids.insert(0, id)
+  id
+}
+
+fn History.judge(edit self, id: Str, ruling: Ruling) {
+  @decided.judge(reviewer_tx(), @uploads, id, ruling, "")
+}
+
+fn History.apply(edit self, step: Step) {
+  match step {
+    :upload(account) => _ = @upload(account)
+    :judge(number, ruling) => @judge(@ids[number % @ids.size], ruling)
+    :undo(number) => @decided.reverse_verdict(@ids[number % @ids.size])
+  }
+}
+
+fn History.weight(self) -> Int { weights.weight(@decided.facts_about(script)) }
+
+test "a file that only banned ads have weighs 100" (crowd: Crowd, steps: List<Step>) {
+  var history = History(crowd, steps)
+  for id in copy history.ids { history.judge(id, :condemned) }
+  expect history.weight() == 100
+}
+
+test "condemning never lowers a weight, and clearing never raises one" (
+  crowd: Crowd,
+  steps: List<Step>,
+) {
+  var history = History(crowd, [])
+  for step in steps {
+    earlier = history.weight()
+    history.apply(step)
+    if step is :judge(_, :condemned) { expect history.weight() >= earlier }
+    if step is :judge(_, :cleared) { expect history.weight() <= earlier }
+  }
+}
+
 // Whether the rules let someone with `role` make this edit, which is given a condemned bundle's id.
 fn is_allowed(role: Int, make_edit: fn(edit Decisions, Str)) -> Bool {
   var before = State {}

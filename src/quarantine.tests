@@ -54,9 +54,15 @@ fn Model.clearances(self, file: File) -> Int {
   @ads.count(ad => ad.judgment is :cleared and ad.files.has(file))
 }
 
+fn Model.condemned_advertisers(self, file: File) -> Int {
+  condemned = @ads.filter(ad => ad.judgment is :condemned(_) and ad.files.has(file))
+  Set.of(condemned.map(ad => ad.account)).size
+}
+
 fn Model.weight(self, file: File) -> Int {
   if @trusted.has(file) { return 0 }
-  rarity = @sources(file).map(source => 1000 / (9 + source.advertisers)).max() else 0
+  had = @sources(file).map(source => source.advertisers).min() else return 0
+  rarity = 1000 / (9 + max(1, had - @condemned_advertisers(file) + 1))
   rarity * 2 / (2 + @clearances(file))
 }
 
