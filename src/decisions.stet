@@ -1,6 +1,7 @@
 // What reviewers have decided: verdicts on bundles, and which files to trust.
 //
-// All that a verdict says about files is in its one row, so removing the row reverses all of it.
+// All that a verdict says about files is in its one row. The indexes and tallies follow the rows,
+// so removing one reverses all of it.
 import error
 import json { Json }
 import server/saved_state { Tx }
@@ -8,6 +9,7 @@ import server/store
 import ./bundle { Bundle, Digest }
 import ./catalog { Catalog }
 import ./roles
+import ./tally { Tally }
 import ./weights { AdvertiserCount, FileFacts }
 
 pub type Ruling = condemned | cleared
@@ -25,7 +27,14 @@ fn sign_off(tx: Tx, reason: Reason) -> Signoff {
 // so that a banned ad can't weaken this verdict by coming back under many accounts.
 pub data JudgedFile { digest: Digest, advertisers: AdvertiserCount }
 
-pub data Verdict { ruling: Ruling, signoff: Signoff, files: List<JudgedFile> }
+pub data Verdict {
+  ruling: Ruling,
+  signoff: Signoff,
+  files: List<JudgedFile>,
+  // Whose bundle it is. It's none if the verdict was saved before there were tallies, and isn't in
+  // one yet.
+  advertiser: Text?,
+}
 
 spec fn Verdict.lists(self, digest: Digest) -> Bool {
   any file in @files { file.digest == digest }
@@ -88,6 +97,8 @@ pub type Decisions {
   // The key is the bundle's id.
   pub readonly verdicts: store.Table<Text, Verdict, store.InMemory, VerdictIndexes> = store.Table(),
   pub readonly trusted: store.Table<Digest, Signoff> = store.Table(),
+  condemned: Tally = Tally(),
+  cleared: Tally = Tally(),
 }
 
 pub Decisions is store.Tables { may edit }
@@ -100,6 +111,26 @@ pub spec fn Decisions.agree_with(self, uploads: Catalog) -> Bool {
     if @verdicts.row(id) is some(verdict) {
       uploads.bundles.row(id) is some(judged) and verdict.lists_files_of(judged)
     }
+  }
+}
+
+fn Decisions.adjust_tally(edit self, verdict: Verdict, change: Int) {
+  advertiser = verdict.advertiser else return
+  digests = verdict.files.map(file => file.digest)
+  match verdict.ruling {
+    :condemned => @condemned.adjust(advertiser, digests, change)
+    :cleared => @cleared.adjust(advertiser, digests, change)
+  }
+}
+
+// Every edit to a verdict is made here, so that the tallies follow it.
+fn Decisions.set_verdict(edit self, id: Str, verdict: Verdict?) {
+  if @verdicts.get(id) is some(earlier) { @adjust_tally(earlier, -1) }
+  if verdict is some(given) {
+    @adjust_tally(given, 1)
+    @verdicts.put(id, given)
+  } else {
+    @verdicts.remove(id)
   }
 }
 
@@ -142,14 +173,15 @@ pub fn Decisions.judge(
       .map(digest => JudgedFile { digest, advertisers: uploads.advertisers_with(digest) })
   }
 
-  @verdicts.put(id, Verdict { ruling, signoff: sign_off(tx, reason), files })
+  signoff = sign_off(tx, reason)
+  @set_verdict(id, Verdict { ruling, signoff, files, advertiser: judged.advertiser })
 }
 
 pub fn Decisions.reverse_verdict(edit self, id: Str) {
   claim @verdicts.row(id) is none
   claim @verdicts.differs_only_at(old @verdicts, id) and identical(@trusted, old @trusted)
 
-  @verdicts.remove(id)
+  @set_verdict(id, none)
 }
 
 pub fn Decisions.trust(edit self, tx: Tx, digest: Digest, reason: Reason) {
@@ -221,6 +253,7 @@ pub fn Decisions.facts_about(self, digest: Digest) -> FileFacts {
   FileFacts {
     is_trusted: @trusted.has(digest),
     cleared_bundles: @verdicts.count_by(it => it.cleared, digest),
+    condemned_advertisers: @condemned.advertisers_with(digest),
     advertisers_when_condemned: @fewest_advertisers_when_condemned(digest),
   }
 }
@@ -251,7 +284,8 @@ fn Decisions.fewest_advertisers_when_condemned(self, digest: Digest) -> Advertis
 pub data RulesKept { by_reviewer: Bool, lists_files: Bool }
 
 pub inline fn Decisions.rules_kept(self, before: Decisions, uploads: Catalog, tx: Tx) -> RulesKept {
-  Decisions { verdicts, trusted } = self  // A new table won't compile until it's listed here.
+  // A new table won't compile until it's listed here. `is_tallied` covers the tallies.
+  Decisions { verdicts, trusted, condemned: _, cleared: _ } = self
 
   is_reviewer = tx.role >= roles.reviewer
   by_reviewer = verdicts.all_changes(before.verdicts, (_, _, _) => is_reviewer)

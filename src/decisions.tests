@@ -11,12 +11,20 @@ test "a file's facts follow the verdicts on its bundles" {
 
   decided.judge(reviewer_tx(), uploads, first, :cleared, "")
   decided.judge(reviewer_tx(), uploads, second, :condemned, "")
-  expect decided.facts_about(script)
-    == FileFacts { is_trusted: false, cleared_bundles: 1, advertisers_when_condemned: 1 }
+  expect decided.facts_about(script) == FileFacts {
+    is_trusted: false,
+    cleared_bundles: 1,
+    condemned_advertisers: 1,
+    advertisers_when_condemned: 1,
+  }
 
   decided.judge(reviewer_tx(), uploads, second, :cleared, "")
-  expect decided.facts_about(script)
-    == FileFacts { is_trusted: false, cleared_bundles: 2, advertisers_when_condemned: none }
+  expect decided.facts_about(script) == FileFacts {
+    is_trusted: false,
+    cleared_bundles: 2,
+    condemned_advertisers: 0,
+    advertisers_when_condemned: none,
+  }
 }
 
 test "the rarest count among the standing condemnations applies" {
@@ -92,6 +100,21 @@ fn History.apply(edit self, step: Step) {
 }
 
 fn History.weight(self) -> Int { weights.weight(@decided.facts_about(script)) }
+
+fn History.advertisers_ruled(self, ruling: Ruling) -> Int {
+  ids = @ids.filter(id => @decided.ruling_on(id) == ruling)
+  Set.of(ids.filter_map(id => @uploads.bundles.get(id)?.advertiser)).size
+}
+
+test "the tallies count the advertisers who have a standing verdict" (steps: List<Step>) {
+  var history = History(1, [])
+  for step in steps {
+    history.apply(step)
+    expect history.decided.condemned.advertisers_with(script)
+      == history.advertisers_ruled(:condemned)
+    expect history.decided.cleared.advertisers_with(script) == history.advertisers_ruled(:cleared)
+  }
+}
 
 test "a file that only banned ads have weighs 100" (crowd: Crowd, steps: List<Step>) {
   var history = History(crowd, steps)

@@ -14,6 +14,7 @@ pub data FileReport is Json {
   trusted: Signoff?,
   advertisers_when_condemned: Int?,
   cleared_bundles: Int,
+  condemned_advertisers: Int,
   condemned_bundles: Int,
   sources: List<Text>,  // Some of those bundles' ids, starting with the one that sets the weight.
 }
@@ -29,6 +30,7 @@ pub fn on_file(decided: Decisions, digest: Digest) -> FileReport {
     trusted: decided.trusted.get(digest),
     advertisers_when_condemned: facts.advertisers_when_condemned,
     cleared_bundles: facts.cleared_bundles,
+    condemned_advertisers: facts.condemned_advertisers,
     condemned_bundles: decided.verdicts.count_by(it => it.condemned, digest),
     sources: sources.limit(max_sources_shown).keys(),
   }

@@ -86,6 +86,7 @@ data Evidence is Json {
   weight: Int,
   advertisers_when_condemned: Int?,
   cleared_bundles: Int,
+  condemned_advertisers: Int,
   condemned_bundles: Int,
   sources: List<Text>,
 }
@@ -99,6 +100,7 @@ fn Model.evidence(self, file: File) -> Evidence {
     weight: @weight(file),
     advertisers_when_condemned: sources.first()?.advertisers,
     cleared_bundles: @clearances(file),
+    condemned_advertisers: @condemned_advertisers(file),
     condemned_bundles: sources.size,
     sources: sources.first_items(10).map(source => source.id),
   }
@@ -233,7 +235,7 @@ test "the server agrees with a plain model" (actions: Actions) with scenarios {
 }
 
 // Ad 0 is condemned when 11 advertisers have its file, which is just enough to hold the others, and
-// ad 1 when 12 do, which isn't.
+// ad 1 when 12 do, which by itself isn't.
 const widespread_file: List<Action> = [
   :upload(:ann, [:a, :a, :b]),
   :upload(:bo, [:a, :a, :c]),

@@ -1,4 +1,4 @@
-import server/scenarios { TestClient }
+import server/scenarios { TestClient, anonymous }
 import ./clients { admin, judge, sign_up, statuses, submit, undo_verdict, with_server }
 
 with scenarios
@@ -91,5 +91,74 @@ test "a trusted file doesn't count, for as long as it's trusted" {
     expect rae.put("/review/trusted/{library.upper_ascii()}", `{}`).status() == 404
     expect rae.put("/review/trusted/{library}", `{}`).status() == 200
     expect statuses(rae, others) == ["unreviewed", "held"]
+  })
+}
+
+// Each of these bundles comes from a new advertiser, and has just the script.
+fn submit_copies(count: Size) -> List<Text> {
+  List.filled_by(count, i => submit(sign_up("shop{i}"), ["script"]))
+}
+
+fn expect_scored(reviewer: TestClient, ids: [Text], score: Int, status: Str) {
+  for id in ids {
+    report = reviewer.get("/review/bundles/{id}")
+    expect report.int_at("score") == score and report.text_at("status") == status
+    expect anonymous().get("/ads/{id}").status() == if status == "held" { 404 } else { 200 }
+  }
+}
+
+fn in_evidence(reviewer: TestClient, id: Str, field: Str) -> Int {
+  reviewer.get("/review/bundles/{id}").int_at("evidence.0.{field}")
+}
+
+test "a second banned advertiser tips a widespread file, until either ban is reversed" {
+  with_server(() => {
+    (ids, rae) = (submit_copies(12), admin())
+    judge(rae, ids[0], "condemned")
+    expect_scored(rae, ids[1..], 47, "unreviewed")
+    judge(rae, ids[1], "condemned")
+    expect_scored(rae, ids[2..], 50, "held")
+    undo_verdict(rae, ids[0])
+    expect_scored(rae, ids[..1] + ids[2..], 47, "unreviewed")
+  })
+}
+
+test "twelve banned advertisers count as one" {
+  with_server(() => {
+    (ids, rae) = (submit_copies(12), admin())
+    for id in ids { judge(rae, id, "condemned") }
+    reply = clients.upload(sign_up("ann"), "sale", [("a.js", "script")])
+    expect reply.status() == 201 and reply.text_at("status") == "held"
+
+    comeback = reply.text_at("id")
+    expect_scored(rae, [comeback], 100, "held")
+    expect in_evidence(rae, comeback, "advertisers_when_condemned") == 12
+    expect in_evidence(rae, comeback, "condemned_advertisers") == 12
+
+    lifted = ids[each(0..12)]
+    undo_verdict(rae, lifted)
+    expect_scored(rae, [lifted, comeback], 90, "held")
+  })
+}
+
+test "one advertiser's banned bundles count once" {
+  with_server(() => {
+    (others, ann, rae) = (submit_copies(11), sign_up("ann"), admin())
+    banned = List.filled_by(3, i => submit(ann, ["script", "picture {i}"]))
+    for id in banned { judge(rae, id, "condemned") }
+    expect_scored(rae, others, 47, "unreviewed")
+    expect in_evidence(rae, others[0], "condemned_bundles") == 3
+    expect in_evidence(rae, others[0], "condemned_advertisers") == 1
+  })
+}
+
+test "advertisers who came after the first ban count like any other" {
+  with_server(() => {
+    rae = admin()
+    for name in ["ann", "bo", "cy"] { judge(rae, submit(sign_up(name), ["script"]), "condemned") }
+    comeback = submit(sign_up("dee"), ["script"])
+    expect_scored(rae, [comeback], 100, "held")
+    expect in_evidence(rae, comeback, "advertisers_when_condemned") == 1
+    expect in_evidence(rae, comeback, "condemned_advertisers") == 3
   })
 }

@@ -116,18 +116,23 @@ test "whatever fails, a verdict and its holds take effect together" {
   })
 }
 
+type Resource = disk | memory
+
+fn use_up(resource: Resource, advertiser: scenarios.TestClient) {
+  match resource {
+    :disk => scenarios.main_host().edit_disk(disk => { disk.free_bytes = 0 })
+    :memory => runtime.simulate_memory_shortage(true)
+  }
+
+  expect clients.upload(advertiser, "filler", [("a.js", "filler")]).status() == 507
+}
+
 test "a reviewer can log in and change any decision when the disk or the memory is full" {
-  is_disk_full = each(true, false)
+  resource = each(Resource.all)
   with_server(() => {
     ann = sign_up("ann")
     (original, related) = (submit(ann, ["trick"]), submit(ann, ["trick", "picture"]))
-    if is_disk_full {
-      scenarios.main_host().edit_disk(disk => { disk.free_bytes = 0 })
-    } else {
-      runtime.simulate_memory_shortage(true)
-    }
-
-    expect clients.upload(ann, "filler", [("a.js", "filler")]).status() == 507
+    use_up(resource, ann)
     (rae, trust_path) = (admin(), "/review/trusted/{bundle.digest_of("trick")}")
     judge(rae, original, "condemned")
     expect rae.put(trust_path, `{}`).status() == 200 and is_served(related)
@@ -135,5 +140,21 @@ test "a reviewer can log in and change any decision when the disk or the memory 
     judge(rae, related, "cleared")
     undo_verdict(rae, related)
     expect not is_served(related)
+  })
+}
+
+test "the largest bundles can be judged when the disk or the memory is full" {
+  resource = each(Resource.all)
+  with_server(() => {
+    (ann, rae) = (sign_up("ann"), admin())
+    files = List.filled_by(200, i => ("{i}.js", "trick {i}"))
+    ids = ["one", "two"].map(name => clients.upload(ann, name, files).text_at("id"))
+    use_up(resource, ann)
+    for ruling in ["cleared", "condemned"] {
+      for id in ids { judge(rae, id, ruling) }
+    }
+
+    // The first of these only lowers counts, and the second removes their rows.
+    for id in ids { undo_verdict(rae, id) }
   })
 }

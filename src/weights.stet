@@ -10,6 +10,7 @@ pub type AdvertiserCount = Size where it >= 1
 pub data FileFacts {
   is_trusted: Bool,
   cleared_bundles: Size,
+  condemned_advertisers: Size,
   // How many advertisers had the file when a bundle was condemned with it. It's none if the file
   // isn't in a condemned bundle.
   advertisers_when_condemned: AdvertiserCount?,
@@ -20,19 +21,24 @@ pub fn weight(facts: FileFacts) -> Weight {
 
   // The formula in README.md.
   claim if not facts.is_trusted and facts.advertisers_when_condemned is some(count) {
-    result == 1000 / (9 + count) * 2 / (2 + facts.cleared_bundles)
+    full = 1000 / (9 + max(1, count - facts.condemned_advertisers + 1))
+    result == full * 2 / (2 + facts.cleared_bundles)
   }
 
-  // One file that was the condemned advertiser's alone is enough, even after a mistaken clearance.
+  // One file that only condemned advertisers had is enough, even after a mistaken clearance.
   claim if not facts.is_trusted
-      and facts.advertisers_when_condemned == 1
+      and facts.advertisers_when_condemned is some(count)
+      and count <= facts.condemned_advertisers
       and facts.cleared_bundles <= 2 {
     result >= 50
   }
 
   if facts.is_trusted { return 0 }
-  advertisers = facts.advertisers_when_condemned else return 0
-  discounted(rarity(advertisers), facts.cleared_bundles)
+  had = facts.advertisers_when_condemned else return 0
+
+  // The condemned advertisers count as one between them. Some may have come since `had` was saved.
+  others = max(had - facts.condemned_advertisers, 0)
+  discounted(rarity(others + 1), facts.cleared_bundles)
 }
 
 // Halves at 11 advertisers, and reaches 0 at about a thousand.

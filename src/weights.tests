@@ -1,5 +1,10 @@
 fn suspect(advertisers: AdvertiserCount, cleared_bundles: Size = 0) -> FileFacts {
-  FileFacts { is_trusted: false, cleared_bundles, advertisers_when_condemned: advertisers }
+  FileFacts {
+    is_trusted: false,
+    cleared_bundles,
+    condemned_advertisers: 1,
+    advertisers_when_condemned: advertisers,
+  }
 }
 
 test "rare files weigh more" {
@@ -13,6 +18,12 @@ test "rare files weigh more" {
     (992, 0),
   ] {
     expect weight(suspect(advertisers)) == expected
+  }
+}
+
+test "condemned advertisers count as one between them" {
+  for (condemned_advertisers, expected) in [(1, 47), (2, 50), (11, 90), (12, 100), (30, 100)] {
+    expect weight(FileFacts { ..suspect(12), condemned_advertisers }) == expected
   }
 }
 
