@@ -184,6 +184,22 @@ pub fn Decisions.reverse_verdict(edit self, id: Str) {
   @set_verdict(id, none)
 }
 
+pub fn Decisions.untallied_ids(self) -> List<Text> {
+  var ids = List<Text>()
+  for row in @verdicts.all() {
+    if row.read(verdict => verdict.advertiser is none) { ids.push(row.key()) }
+  }
+
+  ids
+}
+
+pub fn Decisions.tally_old_verdict(edit self, uploads: Catalog, id: Str) {
+  if @verdicts.get(id) is some(verdict) and verdict.advertiser is none {
+    judged = uploads.bundles.get(id) else panic("a verdict is on a stored bundle")
+    @set_verdict(id, Verdict { ..verdict, advertiser: judged.advertiser })
+  }
+}
+
 pub fn Decisions.trust(edit self, tx: Tx, digest: Digest, reason: Reason) {
   claim @trusted.row(digest) == Signoff { reviewer: tx.user_id, at: tx.now, reason }
   claim @trusted.differs_only_at(old @trusted, digest) and identical(@verdicts, old @verdicts)
@@ -280,22 +296,30 @@ fn Decisions.fewest_advertisers_when_condemned(self, digest: Digest) -> Advertis
   fewest
 }
 
+// Naming an old verdict's advertiser is the one edit that decides nothing.
+fn only_names_advertiser(earlier: Verdict?, saved: Verdict?) -> Bool {
+  saved is some(verdict) and earlier == Verdict { ..verdict, advertiser: none }
+}
+
 // Which of the rules on decisions a change keeps. `State.rules` names and enforces each one.
-pub data RulesKept { by_reviewer: Bool, lists_files: Bool }
+pub data RulesKept { by_reviewer: Bool, matches_bundle: Bool }
 
 pub inline fn Decisions.rules_kept(self, before: Decisions, uploads: Catalog, tx: Tx) -> RulesKept {
   // A new table won't compile until it's listed here. `is_tallied` covers the tallies.
   Decisions { verdicts, trusted, condemned: _, cleared: _ } = self
 
   is_reviewer = tx.role >= roles.reviewer
-  by_reviewer = verdicts.all_changes(before.verdicts, (_, _, _) => is_reviewer)
-    and trusted.all_changes(before.trusted, (_, _, _) => is_reviewer)
+  by_reviewer = verdicts.all_changes(
+    before.verdicts,
+    (_, earlier, saved) => is_reviewer or only_names_advertiser(earlier, saved),
+  ) and trusted.all_changes(before.trusted, (_, _, _) => is_reviewer)
 
-  lists_files = verdicts.all_changes(before.verdicts, (id, _, saved) => {
+  matches_bundle = verdicts.all_changes(before.verdicts, (id, _, saved) => {
     verdict = saved else return true
     uploads.bundles.get(id) is some(judged)
       and verdict.files.map(file => file.digest) == judged.digests()
+      and verdict.advertiser == judged.advertiser
   })
 
-  RulesKept { by_reviewer, lists_files }
+  RulesKept { by_reviewer, matches_bundle }
 }

@@ -152,7 +152,29 @@ test "only reviewers make decisions" {
   expect is_allowed(role, (decided, _) => decided.trust(tx, script, "")) == (role == roles.reviewer)
 }
 
-test "a verdict lists exactly its bundle's files" {
+test "an upgrade may name an old verdict's advertiser, but change nothing else" {
+  var before = State {}
+  id = add_bundle(edit before.catalog, "ann", ["script"])
+  before.decisions.judge(reviewer_tx(), before.catalog, id, :condemned, "")
+  given = before.decisions.verdicts.get(id) else panic("no verdict")
+  before.decisions.set_verdict(id, Verdict { ..given, advertiser: none })
+
+  var after = copy before, tx = saved_state.fake_tx("", Moment.epoch())
+  after.decisions.tally_old_verdict(after.catalog, id)
+  saved_state.run_rules(before, after, edit tx)
+  expect tx.broken_rule is none and after.decisions.verdicts.get(id) == given
+
+  after.decisions.set_verdict(id, Verdict { ..given, ruling: :cleared })
+  saved_state.run_rules(before, after, edit tx)
+  expect tx.broken_rule is not none
+}
+
+test "a verdict has exactly its bundle's files and advertiser" {
+  advertiser: Text? = each(none, some("bo"))
+  expect not is_allowed(roles.reviewer, (decided, id) => {
+    _ = decided.verdicts.update(id, verdict => verdict.advertiser = advertiser)
+  })
+
   expect not is_allowed(roles.reviewer, (decided, id) => {
     _ = decided.verdicts.update(id, verdict => verdict.files.clear())
   })

@@ -17,6 +17,7 @@ import ./reviewing
 import ./roles
 import ./serving
 import ./state { database }
+import ./upgrade
 
 fn add_routes(edit router: http.Router<Text>) {
   accounts.add_routes(edit router)
@@ -46,6 +47,7 @@ pub fn main() {
   // Check the settings first, since opening the data may upgrade it, and that can't be undone.
   http_config.validate(host)
   with saved_state.Store = database.open() {
+    upgrade.tally_old_verdicts()
     members.add_admin_from_env("ADMIN_NAME", "ADMIN_PASSWORD", database, role: roles.admin)
 
     // Up to four cores serve requests. They share what's provided above, and each has its own

@@ -50,7 +50,7 @@ pub State is saved_state.Stored {
     by_reviewer = tx.keeps_rule("only reviewers make decisions", decided.by_reviewer)
     proved require by_reviewer
 
-    tx.guard_rule("a verdict lists exactly its bundle's files", decided.lists_files)
+    tx.guard_rule("a verdict has exactly its bundle's files and advertiser", decided.matches_bundle)
 
     if not tx.skips_proof {
       proved require if before.is_valid() { after.is_valid() }

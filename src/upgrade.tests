@@ -1,0 +1,55 @@
+import server/scenarios { anonymous, kill, start }
+import ./clients { listed_ids, log_in, undo_verdict }
+import ./main
+
+with scenarios
+
+// The last release without tallies wrote this. Twelve advertisers uploaded one script and were all
+// condemned, and then a thirteenth's copy was served with a score of 47.
+const old_journal: [u8] = embed "before-tallies.journal"
+const comeback = "066489aae204202ec329c05e576f2ab4"
+
+// The scene has to start the server.
+fn with_old_data(scene: fn()) {
+  scenarios.run(
+    main.main,
+    autostart: false,
+    settings: ["ADMIN_NAME=rae", "ADMIN_PASSWORD=rae password"],
+    files: [("data/state.1", old_journal)],
+    scene,
+  )
+}
+
+fn expect_each_verdict_counted_once() {
+  expect anonymous().get("/ads/{comeback}").status() == 404
+  rae = log_in("rae")
+  report = rae.get("/review/bundles/{comeback}")
+  expect report.text_at("status") == "held" and report.int_at("score") == 100
+
+  banned = listed_ids(rae, "/review/bundles?status=condemned")
+  expect banned.size == 12
+  for i, id in banned {
+    expect rae.get("/review/bundles/{id}").int_at("evidence.0.condemned_advertisers") == 12 - i
+    undo_verdict(rae, id)
+  }
+}
+
+test "saved verdicts are scored by today's rule, at the first start and at later ones" {
+  with_old_data(() => {
+    start([])
+    if each(false, true) {
+      kill()
+      start([])
+    }
+
+    expect_each_verdict_counted_once()
+  })
+}
+
+test "whatever fails during the upgrade, each verdict is counted once" {
+  with_old_data(() => {
+    simulate(() => start([]))
+    start([])  // `simulate` doesn't retry a scene's very first start.
+    expect_each_verdict_counted_once()
+  })
+}
