@@ -92,6 +92,16 @@ test "an ad that was banned under twelve accounts can't return under another" {
   })
 }
 
+test "an advertiser can't release a held ad by getting decoys cleared" {
+  with_server(() => {
+    (bo, rae) = (sign_up("bo"), admin())
+    judge(rae, submit(sign_up("ann"), ["trick"]), "condemned")
+    comeback = submit(bo, ["trick"])
+    for i in 0..3 { judge(rae, submit(bo, ["trick", "decoy {i}"]), "cleared") }
+    expect not is_served(comeback)
+  })
+}
+
 test "copies that arrive while the verdict is being given are held" {
   with_server(() => {
     (people, rae) = ([sign_up("ann"), sign_up("bo")], admin())
