@@ -91,6 +91,11 @@ fn History.judge(edit self, id: Str, ruling: Ruling) {
   @decided.judge(reviewer_tx(), @uploads, id, ruling, "")
 }
 
+fn History.add_cleared(edit self, account: Int) {
+  id = @upload(account)
+  @judge(id, :cleared)
+}
+
 fn History.apply(edit self, step: Step) {
   match step {
     :upload(account) => _ = @upload(account)
@@ -120,6 +125,17 @@ test "a file that only banned ads have weighs 100" (crowd: Crowd, steps: List<St
   var history = History(crowd, steps)
   for id in copy history.ids { history.judge(id, :condemned) }
   expect history.weight() == 100
+}
+
+test "only an advertiser's first clearance discounts a file" (crowd: Crowd, steps: List<Step>, account: Account, decoys: Crowd) {
+  var history = History(crowd, steps)
+  history.judge(history.ids[0], :condemned)
+  history.add_cleared(account)
+  after_one = history.weight()
+  for _ in 0..decoys {
+    history.add_cleared(account)
+    expect history.weight() == after_one
+  }
 }
 
 test "condemning never lowers a weight, and clearing never raises one" (

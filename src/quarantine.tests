@@ -54,6 +54,11 @@ fn Model.clearances(self, file: File) -> Int {
   @ads.count(ad => ad.judgment is :cleared and ad.files.has(file))
 }
 
+fn Model.cleared_advertisers(self, file: File) -> Int {
+  cleared = @ads.filter(ad => ad.judgment is :cleared and ad.files.has(file))
+  Set.of(cleared.map(ad => ad.account)).size
+}
+
 fn Model.condemned_advertisers(self, file: File) -> Int {
   condemned = @ads.filter(ad => ad.judgment is :condemned(_) and ad.files.has(file))
   Set.of(condemned.map(ad => ad.account)).size
@@ -63,7 +68,7 @@ fn Model.weight(self, file: File) -> Int {
   if @trusted.has(file) { return 0 }
   had = @sources(file).map(source => source.advertisers).min() else return 0
   rarity = 1000 / (9 + max(1, had - @condemned_advertisers(file) + 1))
-  rarity * 2 / (2 + @clearances(file))
+  rarity * 2 / (2 + @cleared_advertisers(file))
 }
 
 fn Model.score(self, ad: Ad) -> Int {
@@ -218,7 +223,7 @@ fn expect_agreement(opening: [Action], actions: [Action]) {
   })
 }
 
-// Enough ads share a file here that a few clearances take it across the threshold.
+// Ann has one cleared ad here and Cy has two, so clearing Bo's takes a file across the threshold.
 const shared_file: List<Action> = [
   :upload(:ann, [:a, :a, :b]),
   :upload(:ann, [:a; 3]),
@@ -226,6 +231,8 @@ const shared_file: List<Action> = [
   :upload(:bo, [:a, :a, :c]),
   :upload(:cy, [:a, :a, :d]),
   :upload(:cy, [:a; 3]),
+  :clear(1),
+  :clear(3),
   :clear(4),
 ]
 
