@@ -258,17 +258,21 @@ spec fn Decisions.clearance_count(self, digest: Digest) -> Int {
   @verdicts.contents().filter((_, verdict) => verdict.clears(digest)).size()
 }
 
+pub fn Decisions.cleared_bundles(self, digest: Digest) -> Int {
+  // The store stops counting at 2^50.
+  claim result == min(@clearance_count(digest), 1 << 50)
+
+  @verdicts.count_by(it => it.cleared, digest)
+}
+
 pub fn Decisions.facts_about(self, digest: Digest) -> FileFacts {
   claim result.is_trusted == (@trusted.row(digest) is not none)
   claim (result.advertisers_when_condemned is not none) == @condemns(digest)
   claim if result.advertisers_when_condemned is some(count) { @condemns_with_count(digest, count) }
 
-  // The store stops counting at 2^50.
-  claim result.cleared_bundles == min(@clearance_count(digest), 1 << 50)
-
   FileFacts {
     is_trusted: @trusted.has(digest),
-    cleared_bundles: @verdicts.count_by(it => it.cleared, digest),
+    cleared_advertisers: @cleared.advertisers_with(digest),
     condemned_advertisers: @condemned.advertisers_with(digest),
     advertisers_when_condemned: @fewest_advertisers_when_condemned(digest),
   }

@@ -13,15 +13,16 @@ test "a file's facts follow the verdicts on its bundles" {
   decided.judge(reviewer_tx(), uploads, second, :condemned, "")
   expect decided.facts_about(script) == FileFacts {
     is_trusted: false,
-    cleared_bundles: 1,
+    cleared_advertisers: 1,
     condemned_advertisers: 1,
     advertisers_when_condemned: 1,
   }
 
   decided.judge(reviewer_tx(), uploads, second, :cleared, "")
+  expect decided.cleared_bundles(script) == 2
   expect decided.facts_about(script) == FileFacts {
     is_trusted: false,
-    cleared_bundles: 2,
+    cleared_advertisers: 1,
     condemned_advertisers: 0,
     advertisers_when_condemned: none,
   }
@@ -127,7 +128,12 @@ test "a file that only banned ads have weighs 100" (crowd: Crowd, steps: List<St
   expect history.weight() == 100
 }
 
-test "only an advertiser's first clearance discounts a file" (crowd: Crowd, steps: List<Step>, account: Account, decoys: Crowd) {
+test "only an advertiser's first clearance discounts a file" (
+  crowd: Crowd,
+  steps: List<Step>,
+  account: Account,
+  decoys: Crowd,
+) {
   var history = History(crowd, steps)
   history.judge(history.ids[0], :condemned)
   history.add_cleared(account)

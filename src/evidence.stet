@@ -13,10 +13,11 @@ pub data FileReport is Json {
   weight: Weight,
   trusted: Signoff?,
   advertisers_when_condemned: Int?,
+  cleared_advertisers: Int,
   cleared_bundles: Int,
   condemned_advertisers: Int,
   condemned_bundles: Int,
-  sources: List<Text>,  // Some of those bundles' ids, starting with the one that sets the weight.
+  sources: List<Text>,  // Some of those bundles' ids, starting with the lowest saved count's.
 }
 
 pub fn on_file(decided: Decisions, digest: Digest) -> FileReport {
@@ -29,7 +30,8 @@ pub fn on_file(decided: Decisions, digest: Digest) -> FileReport {
     weight: weights.weight(facts),
     trusted: decided.trusted.get(digest),
     advertisers_when_condemned: facts.advertisers_when_condemned,
-    cleared_bundles: facts.cleared_bundles,
+    cleared_advertisers: facts.cleared_advertisers,
+    cleared_bundles: decided.cleared_bundles(digest),
     condemned_advertisers: facts.condemned_advertisers,
     condemned_bundles: decided.verdicts.count_by(it => it.condemned, digest),
     sources: sources.limit(max_sources_shown).keys(),

@@ -90,6 +90,7 @@ data Evidence is Json {
   digest: Text,
   weight: Int,
   advertisers_when_condemned: Int?,
+  cleared_advertisers: Int,
   cleared_bundles: Int,
   condemned_advertisers: Int,
   condemned_bundles: Int,
@@ -104,6 +105,7 @@ fn Model.evidence(self, file: File) -> Evidence {
     digest: file.digest(),
     weight: @weight(file),
     advertisers_when_condemned: sources.first()?.advertisers,
+    cleared_advertisers: @cleared_advertisers(file),
     cleared_bundles: @clearances(file),
     condemned_advertisers: @condemned_advertisers(file),
     condemned_bundles: sources.size,

@@ -1,4 +1,5 @@
-import server/scenarios { TestClient, anonymous }
+import tasks
+import server/scenarios { TestClient, anonymous, kill, start }
 import ./clients { admin, judge, sign_up, statuses, submit, undo_verdict, with_server }
 
 with scenarios
@@ -49,9 +50,9 @@ test "reversing a condemnation releases only what the other one doesn't hold" {
 
 test "clearances discount a file, until they're reversed" {
   with_server(() => {
-    (ann, rae) = (sign_up("ann"), admin())
-    ids = List.filled_by(5, i => submit(ann, ["library", "picture {i}"]))
-    judge(rae, ids[0], "condemned")
+    (original, rae) = (submit(sign_up("ann"), ["script"]), admin())
+    judge(rae, original, "condemned")
+    ids = [original] + submit_copies(4)
     for id in ids[2..] { judge(rae, id, "cleared") }
     expect statuses(rae, ids) == ["condemned", "unreviewed", "cleared", "cleared", "cleared"]
     undo_verdict(rae, ids[4])
@@ -160,5 +161,48 @@ test "advertisers who came after the first ban count like any other" {
     expect_scored(rae, [comeback], 100, "held")
     expect in_evidence(rae, comeback, "advertisers_when_condemned") == 1
     expect in_evidence(rae, comeback, "condemned_advertisers") == 3
+  })
+}
+
+test "one advertiser's cleared bundles discount a file once, until the last is reversed" {
+  with_server(() => {
+    (bo, rae) = (sign_up("bo"), admin())
+    judge(rae, submit(sign_up("ann"), ["script"]), "condemned")
+    decoys = List.filled_by(3, i => submit(bo, ["script", "picture {i}"]))
+    comeback = submit(bo, ["script"])
+    for id in decoys { judge(rae, id, "cleared") }
+    expect_scored(rae, [comeback], 66, "held")
+    expect in_evidence(rae, comeback, "cleared_bundles") == 3
+    expect in_evidence(rae, comeback, "cleared_advertisers") == 1
+
+    judge(rae, submit(sign_up("cy"), ["script"]), "cleared")
+    expect_scored(rae, [comeback], 50, "held")
+    judge(rae, submit(sign_up("dee"), ["script"]), "cleared")
+    expect_scored(rae, [comeback], 40, "unreviewed")
+
+    for id in decoys[..2] { undo_verdict(rae, id) }
+    expect_scored(rae, [comeback], 40, "unreviewed")
+    undo_verdict(rae, decoys[2])
+    expect_scored(rae, [comeback], 50, "held")
+    kill()
+    start([])
+    expect_scored(rae, [comeback], 50, "held")
+  })
+}
+
+test "verdicts on one advertiser's bundles all count when they're given at the same time" {
+  with_server(() => {
+    (bo, rae) = (sign_up("bo"), admin())
+    judge(rae, submit(sign_up("ann"), ["script"]), "condemned")
+    ids = List.filled_by(3, i => submit(bo, ["script", "picture {i}"]))
+    judge(rae, ids[0], "cleared")
+    _ = simulate(only: [], () => tasks.map_index(3, i => {
+      if i == 0 { undo_verdict(rae, ids[i]) } else { judge(rae, ids[i], "cleared") }
+    }))
+
+    undo_verdict(rae, ids[1])
+    expect_scored(rae, ids[..2], 66, "held")
+    undo_verdict(rae, ids[2])
+    expect_scored(rae, ids, 100, "held")
   })
 }

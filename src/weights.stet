@@ -9,7 +9,7 @@ pub type AdvertiserCount = Size where it >= 1
 // All that a file's weight depends on. Held bundles have no place here.
 pub data FileFacts {
   is_trusted: Bool,
-  cleared_bundles: Size,
+  cleared_advertisers: Size,
   condemned_advertisers: Size,
   // How many advertisers had the file when a bundle was condemned with it. It's none if the file
   // isn't in a condemned bundle.
@@ -22,14 +22,14 @@ pub fn weight(facts: FileFacts) -> Weight {
   // The formula in README.md.
   claim if not facts.is_trusted and facts.advertisers_when_condemned is some(count) {
     full = 1000 / (9 + max(1, count - facts.condemned_advertisers + 1))
-    result == full * 2 / (2 + facts.cleared_bundles)
+    result == full * 2 / (2 + facts.cleared_advertisers)
   }
 
   // One file that only condemned advertisers had is enough, even after a mistaken clearance.
   claim if not facts.is_trusted
       and facts.advertisers_when_condemned is some(count)
       and count <= facts.condemned_advertisers
-      and facts.cleared_bundles <= 2 {
+      and facts.cleared_advertisers <= 2 {
     result >= 50
   }
 
@@ -38,14 +38,16 @@ pub fn weight(facts: FileFacts) -> Weight {
 
   // The condemned advertisers count as one between them. Some may have come since `had` was saved.
   others = max(had - facts.condemned_advertisers, 0)
-  discounted(rarity(others + 1), facts.cleared_bundles)
+  discounted(rarity(others + 1), facts.cleared_advertisers)
 }
 
 // Halves at 11 advertisers, and reaches 0 at about a thousand.
 fn rarity(advertisers: AdvertiserCount) -> Weight { 1000 / (9 + advertisers) }
 
-// Halves at two cleared bundles.
-fn discounted(full: Weight, cleared_bundles: Size) -> Weight { full * 2 / (2 + cleared_bundles) }
+// Halves at two cleared advertisers.
+fn discounted(full: Weight, cleared_advertisers: Size) -> Weight {
+  full * 2 / (2 + cleared_advertisers)
+}
 
 pub proof fn rarer_files_never_weigh_less(
   facts: FileFacts,
@@ -59,6 +61,6 @@ pub proof fn rarer_files_never_weigh_less(
 
 pub proof fn clearances_never_add_weight(facts: FileFacts, few: Size, many: Size) {
   require few <= many
-  claim weight(FileFacts { ..facts, cleared_bundles: few })
-    >= weight(FileFacts { ..facts, cleared_bundles: many })
+  claim weight(FileFacts { ..facts, cleared_advertisers: few })
+    >= weight(FileFacts { ..facts, cleared_advertisers: many })
 }

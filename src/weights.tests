@@ -1,7 +1,7 @@
-fn suspect(advertisers: AdvertiserCount, cleared_bundles: Size = 0) -> FileFacts {
+fn suspect(advertisers: AdvertiserCount, cleared_advertisers: Size = 0) -> FileFacts {
   FileFacts {
     is_trusted: false,
-    cleared_bundles,
+    cleared_advertisers,
     condemned_advertisers: 1,
     advertisers_when_condemned: advertisers,
   }
@@ -33,6 +33,6 @@ test "files that are common among cleared ads are discounted" {
   }
 }
 
-expect weight(suspect(11, cleared_bundles: 2)) == 25
+expect weight(suspect(11, cleared_advertisers: 2)) == 25
 expect weight(FileFacts { ..suspect(1), is_trusted: true }) == 0
 expect weight(FileFacts { ..suspect(1), advertisers_when_condemned: none }) == 0
