@@ -206,3 +206,26 @@ test "verdicts on one advertiser's bundles all count when they're given at the s
     expect_scored(rae, ids, 100, "held")
   })
 }
+
+test "a reviewer can't lift their own ban, and an admin can't judge their own bundle" {
+  with_server(() => {
+    (ann, chief) = (sign_up("ann"), admin())
+    id = submit(ann, ["script"])
+    path = "/review/bundles/{id}/verdict"
+    banned = chief.put(path, `{"ruling":"condemned","reason":"a trick"}`)
+    expect chief.put("/reviewers/{banned.text_at("advertiser")}", "").status() == 204
+
+    expect ann.put(path, `{"ruling":"cleared"}`).status() == 403
+    expect ann.put(path, `{"ruling":"condemned","reason":"a slip"}`).status() == 403
+    expect ann.delete(path).status() == 403
+    expect chief.get("/review/bundles/{id}").body == banned.body
+
+    judge(ann, submit(sign_up("bo"), ["script"]), "condemned")
+    judge(chief, id, "cleared")
+
+    own = submit(chief, ["script"])
+    expect chief.put("/review/bundles/{own}/verdict", `{"ruling":"cleared"}`).status() == 403
+    expect chief.delete("/review/bundles/{own}/verdict").status() == 403
+    expect statuses(chief, [own]) == ["held"]
+  })
+}
