@@ -306,7 +306,7 @@ fn only_names_advertiser(earlier: Verdict?, saved: Verdict?) -> Bool {
 }
 
 // Which of the rules on decisions a change keeps. `State.rules` names and enforces each one.
-pub data RulesKept { by_reviewer: Bool, matches_bundle: Bool }
+pub data RulesKept { by_reviewer: Bool, by_another: Bool, matches_bundle: Bool }
 
 pub inline fn Decisions.rules_kept(self, before: Decisions, uploads: Catalog, tx: Tx) -> RulesKept {
   // A new table won't compile until it's listed here. `is_tallied` covers the tallies.
@@ -318,6 +318,10 @@ pub inline fn Decisions.rules_kept(self, before: Decisions, uploads: Catalog, tx
     (_, earlier, saved) => is_reviewer or only_names_advertiser(earlier, saved),
   ) and trusted.all_changes(before.trusted, (_, _, _) => is_reviewer)
 
+  by_another = verdicts.all_changes(before.verdicts, (id, earlier, saved) => {
+    uploads.bundles.get(id)?.advertiser != tx.user_id or only_names_advertiser(earlier, saved)
+  })
+
   matches_bundle = verdicts.all_changes(before.verdicts, (id, _, saved) => {
     verdict = saved else return true
     uploads.bundles.get(id) is some(judged)
@@ -325,5 +329,5 @@ pub inline fn Decisions.rules_kept(self, before: Decisions, uploads: Catalog, tx
       and verdict.advertiser == judged.advertiser
   })
 
-  RulesKept { by_reviewer, matches_bundle }
+  RulesKept { by_reviewer, by_another, matches_bundle }
 }

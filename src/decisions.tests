@@ -157,12 +157,13 @@ test "condemning never lowers a weight, and clearing never raises one" (
   }
 }
 
-// Whether the rules let someone with `role` make this edit, which is given a condemned bundle's id.
-fn is_allowed(role: Int, make_edit: fn(edit Decisions, Str)) -> Bool {
+// Whether the rules let someone with `role` make this edit, which is given the id of Ann's
+// condemned bundle.
+fn is_allowed(role: Int, user_id: Str = "someone", make_edit: fn(edit Decisions, Str)) -> Bool {
   var before = State {}
   id = add_bundle(edit before.catalog, "ann", ["script"])
   before.decisions.judge(reviewer_tx(), before.catalog, id, :condemned, "")
-  var after = copy before, tx = saved_state.fake_tx("someone", Moment.epoch(), role)
+  var after = copy before, tx = saved_state.fake_tx(user_id, Moment.epoch(), role)
   make_edit(edit after.decisions, id)
   saved_state.run_rules(before, after, edit tx)
   tx.broken_rule is none
@@ -172,6 +173,15 @@ test "only reviewers make decisions" {
   (role, tx) = (each(roles.advertiser, roles.reviewer), reviewer_tx())
   expect is_allowed(role, Decisions.reverse_verdict) == (role == roles.reviewer)
   expect is_allowed(role, (decided, _) => decided.trust(tx, script, "")) == (role == roles.reviewer)
+}
+
+test "nobody judges their own bundle" {
+  (role, user_id) = (each(roles.reviewer, roles.admin), each("ann", "bo"))
+  expect is_allowed(role, user_id, (decided, id) => decided.set_verdict(id, none))
+    == (user_id != "ann")
+  expect is_allowed(role, user_id, (decided, id) => {
+    _ = decided.verdicts.update(id, verdict => verdict.signoff.reason = "a slip")
+  }) == (user_id != "ann")
 }
 
 test "an upgrade may name an old verdict's advertiser, but change nothing else" {

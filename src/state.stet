@@ -50,6 +50,9 @@ pub State is saved_state.Stored {
     by_reviewer = tx.keeps_rule("only reviewers make decisions", decided.by_reviewer)
     proved require by_reviewer
 
+    by_another = tx.keeps_rule("nobody judges their own bundle", decided.by_another)
+    proved require by_another
+
     tx.guard_rule("a verdict has exactly its bundle's files and advertiser", decided.matches_bundle)
 
     if not tx.skips_proof {
