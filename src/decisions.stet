@@ -134,6 +134,16 @@ fn Decisions.set_verdict(edit self, id: Str, verdict: Verdict?) {
   }
 }
 
+spec fn may_judge(reviewer: Str, uploads: Catalog, id: Str) -> Bool {
+  uploads.bundles.row(id) is some(row) and row.advertiser != reviewer
+}
+
+fn find_to_judge(reviewer: Str, uploads: Catalog, id: Str) -> Bundle {
+  judged = error.found(uploads.bundles.get(id))
+  if judged.advertiser == reviewer { fail error.forbidden("you can't judge your own bundle") }
+  judged
+}
+
 // Gives a bundle a verdict, in place of any that it had.
 pub fn Decisions.judge(
   edit self,
@@ -143,7 +153,7 @@ pub fn Decisions.judge(
   ruling: Ruling,
   reason: Reason,
 ) {
-  claim succeeds == (uploads.bundles.row(id) is not none)
+  claim succeeds == may_judge(tx.user_id, uploads, id)
   claim if succeeds { @verdicts.row(id)?.ruling == ruling }
   claim if succeeds {
     @verdicts.row(id)?.signoff == Signoff { reviewer: tx.user_id, at: tx.now, reason }
@@ -163,7 +173,7 @@ pub fn Decisions.judge(
     }
   }
 
-  judged = error.found(uploads.bundles.get(id))
+  judged = find_to_judge(tx.user_id, uploads, id)
 
   // Repeating a ruling keeps its counts, or it would release the copies that have come since.
   files = if @verdicts.get(id) is some(earlier) and earlier.ruling == ruling {
@@ -177,10 +187,12 @@ pub fn Decisions.judge(
   @set_verdict(id, Verdict { ruling, signoff, files, advertiser: judged.advertiser })
 }
 
-pub fn Decisions.reverse_verdict(edit self, id: Str) {
-  claim @verdicts.row(id) is none
+pub fn Decisions.reverse_verdict(edit self, tx: Tx, uploads: Catalog, id: Str) {
+  claim succeeds == may_judge(tx.user_id, uploads, id)
+  claim if succeeds { @verdicts.row(id) is none } else { identical(self, old self) }
   claim @verdicts.differs_only_at(old @verdicts, id) and identical(@trusted, old @trusted)
 
+  _ = find_to_judge(tx.user_id, uploads, id)
   @set_verdict(id, none)
 }
 

@@ -38,7 +38,7 @@ test "the rarest count among the standing condemnations applies" {
   decided.judge(reviewer_tx(), uploads, comeback, :condemned, "a better reason")
   expect decided.facts_about(script).advertisers_when_condemned == 2
 
-  decided.reverse_verdict(comeback)
+  decided.reverse_verdict(reviewer_tx(), uploads, comeback)
   expect decided.facts_about(script).advertisers_when_condemned == 12
 }
 
@@ -55,7 +55,7 @@ test "the fewest advertisers apply, however many digits or bytes the counts have
 
   for i, id in condemned {
     expect decided.facts_about(script).advertisers_when_condemned == counts[i]
-    decided.reverse_verdict(id)
+    decided.reverse_verdict(reviewer_tx(), uploads, id)
   }
 
   expect decided.facts_about(script).advertisers_when_condemned is none
@@ -101,7 +101,7 @@ fn History.apply(edit self, step: Step) {
   match step {
     :upload(account) => _ = @upload(account)
     :judge(number, ruling) => @judge(@ids[number % @ids.size], ruling)
-    :undo(number) => @decided.reverse_verdict(@ids[number % @ids.size])
+    :undo(number) => @decided.reverse_verdict(reviewer_tx(), @uploads, @ids[number % @ids.size])
   }
 }
 
@@ -171,7 +171,8 @@ fn is_allowed(role: Int, user_id: Str = "someone", make_edit: fn(edit Decisions,
 
 test "only reviewers make decisions" {
   (role, tx) = (each(roles.advertiser, roles.reviewer), reviewer_tx())
-  expect is_allowed(role, Decisions.reverse_verdict) == (role == roles.reviewer)
+  expect is_allowed(role, (decided, id) => decided.set_verdict(id, none))
+    == (role == roles.reviewer)
   expect is_allowed(role, (decided, _) => decided.trust(tx, script, "")) == (role == roles.reviewer)
 }
 

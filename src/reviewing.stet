@@ -47,8 +47,8 @@ fn give_verdict(caller: Staff<Text>, request: Request, id: Str, given: NewVerdic
 }
 
 fn reverse_verdict(caller: Staff<Text>, request: Request, id: Str) -> Response {
-  database.write(request, caller, (state, _) => {
-    state.decisions.reverse_verdict(id)
+  database.write(request, caller, (state, tx) => {
+    state.decisions.reverse_verdict(tx, state.catalog, id)
     http.json_of(200, bundle_report(state, id))
   })
 }

@@ -229,3 +229,19 @@ test "a reviewer can't lift their own ban, and an admin can't judge their own bu
     expect statuses(chief, [own]) == ["held"]
   })
 }
+
+test "a reviewer may judge others' bundles and trust files, even if that releases their own" {
+  with_server(() => {
+    (original, rae) = (submit(sign_up("ann"), ["script"]), admin())
+    own = submit(rae, ["script"])
+    judge(rae, original, "condemned")
+    expect statuses(rae, [own]) == ["held"]
+    match each("clear", "undo", "trust") {
+      "clear" => judge(rae, original, "cleared")
+      "undo" => undo_verdict(rae, original)
+      else => expect rae.put("/review/trusted/{bundle.digest_of("script")}", `{}`).status() == 200
+    }
+
+    expect_scored(rae, [own], 0, "unreviewed")
+  })
+}
