@@ -54,6 +54,13 @@ spec fn Verdict.condemns_with_count(self, digest: Digest, advertisers: Int) -> B
     and any file in @files { file.digest == digest and file.advertisers == advertisers }
 }
 
+spec fn counts_for(verdict: Verdict?, ruling: Ruling, digest: Digest, name: Text) -> Bool {
+  verdict is some(given)
+    and given.ruling == ruling
+    and given.lists(digest)
+    and given.advertiser == name
+}
+
 pub data VerdictIndexes {
   ruling: store.Index<Text>,
   condemned: store.Index<Digest>,
@@ -93,9 +100,11 @@ pub VerdictIndexes is store.Indexes<Text, Verdict> {
   }
 }
 
+pub type Verdicts = store.Table<Text, Verdict, store.InMemory, VerdictIndexes>
+
 pub type Decisions {
   // The key is the bundle's id.
-  pub readonly verdicts: store.Table<Text, Verdict, store.InMemory, VerdictIndexes> = store.Table(),
+  pub readonly verdicts: Verdicts = store.Table(),
   pub readonly trusted: store.Table<Digest, Signoff> = store.Table(),
   condemned: Tally = Tally(),
   cleared: Tally = Tally(),
@@ -105,16 +114,60 @@ pub Decisions is store.Tables { may edit }
 
 pub fn Decisions.new() -> Decisions { Decisions {} }
 
-// Each verdict is on a stored bundle, and lists exactly that bundle's files.
+// Each verdict is on a stored bundle, lists exactly its files and names no other advertiser.
 pub spec fn Decisions.agree_with(self, uploads: Catalog) -> Bool {
   every id: Text {
     if @verdicts.row(id) is some(verdict) {
-      uploads.bundles.row(id) is some(judged) and verdict.lists_files_of(judged)
+      uploads.bundles.row(id) is some(judged)
+        and verdict.lists_files_of(judged)
+        and (verdict.advertiser is none or verdict.advertiser == judged.advertiser)
     }
   }
 }
 
+// True once src/upgrade.stet has run.
+pub spec fn Decisions.is_upgraded(self) -> Bool {
+  every id: Text {
+    if @verdicts.row(id) is some(verdict) { verdict.advertiser is not none }
+  }
+}
+
+spec fn Decisions.tally_of(self, ruling: Ruling) -> Tally {
+  if ruling is :condemned { @condemned } else { @cleared }
+}
+
+// The verdicts that a tally should count for this file and advertiser.
+spec fn counted(
+  verdicts: Verdicts,
+  ruling: Ruling,
+  digest: Digest,
+  name: Text,
+) -> SpecMap<Text, Verdict> {
+  opaque
+
+  claim every id: Text {
+    result.has(id) == counts_for(verdicts.row(id), ruling, digest, name)
+  }
+
+  verdicts.contents().filter((_, verdict) => counts_for(verdict, ruling, digest, name))
+}
+
+// The tallies count exactly the standing verdicts that name an advertiser.
+pub spec fn Decisions.is_tallied(self) -> Bool {
+  every ruling: Ruling, digest: Digest, name: Text {
+    @tally_of(ruling).bundles_with(digest, name) == counted(@verdicts, ruling, digest, name).size()
+  }
+}
+
 fn Decisions.adjust_tally(edit self, verdict: Verdict, change: Int) {
+  claim if verdict.files.all_distinct(file => file.digest) {
+    every ruling: Ruling, digest: Digest, name: Text {
+      @tally_of(ruling).bundles_with(digest, name)
+        == (old self).tally_of(ruling).bundles_with(digest, name)
+          + if counts_for(verdict, ruling, digest, name) { change } else { 0 }
+    }
+  }
+
   advertiser = verdict.advertiser else return
   digests = verdict.files.map(file => file.digest)
   match verdict.ruling {
@@ -123,8 +176,20 @@ fn Decisions.adjust_tally(edit self, verdict: Verdict, change: Int) {
   }
 }
 
+spec fn repeats_no_file(verdict: Verdict?) -> Bool {
+  if verdict is some(given) { given.files.all_distinct(file => file.digest) } else { true }
+}
+
 // Every edit to a verdict is made here, so that the tallies follow it.
 fn Decisions.set_verdict(edit self, id: Str, verdict: Verdict?) {
+  claim @verdicts.row(id) == verdict
+  claim @verdicts.differs_only_at(old @verdicts, id) and identical(@trusted, old @trusted)
+  claim if (old self).is_tallied()
+      and repeats_no_file((old @verdicts).row(id))
+      and repeats_no_file(verdict) {
+    @is_tallied()
+  }
+
   if @verdicts.get(id) is some(earlier) { @adjust_tally(earlier, -1) }
   if verdict is some(given) {
     @adjust_tally(given, 1)
@@ -132,6 +197,24 @@ fn Decisions.set_verdict(edit self, id: Str, verdict: Verdict?) {
   } else {
     @verdicts.remove(id)
   }
+
+  prove every ruling: Ruling, digest: Digest, name: Text {
+    counted(@verdicts, ruling, digest, name).without(id).size()
+      == counted(old @verdicts, ruling, digest, name).without(id).size()
+  } by {
+    same_size(
+      counted(@verdicts, ruling, digest, name).without(id),
+      counted(old @verdicts, ruling, digest, name).without(id),
+    )
+  }
+}
+
+proof fn same_size(a: SpecMap<Text, Verdict>, b: SpecMap<Text, Verdict>) {
+  require every id: Text { a.has(id) == b.has(id) }
+  claim a.size() == b.size()
+
+  pigeonhole(a.keys(), id => id, b.keys())
+  pigeonhole(b.keys(), id => id, a.keys())
 }
 
 spec fn may_judge(reviewer: Str, uploads: Catalog, id: Str) -> Bool {
@@ -281,6 +364,8 @@ pub fn Decisions.facts_about(self, digest: Digest) -> FileFacts {
   claim result.is_trusted == (@trusted.row(digest) is not none)
   claim (result.advertisers_when_condemned is not none) == @condemns(digest)
   claim if result.advertisers_when_condemned is some(count) { @condemns_with_count(digest, count) }
+  claim result.condemned_advertisers == @tally_of(:condemned).names_with(digest).size
+  claim result.cleared_advertisers == @tally_of(:cleared).names_with(digest).size
 
   FileFacts {
     is_trusted: @trusted.has(digest),
@@ -288,6 +373,30 @@ pub fn Decisions.facts_about(self, digest: Digest) -> FileFacts {
     condemned_advertisers: @condemned.advertisers_with(digest),
     advertisers_when_condemned: @fewest_advertisers_when_condemned(digest),
   }
+}
+
+// An advertiser counts once if any of their bundles with the file has that ruling now, and
+// otherwise not at all. `State.rules` proves that every change keeps what this requires.
+pub proof fn each_judged_advertiser_counts_once(
+  uploads: Catalog,
+  decided: Decisions,
+  ruling: Ruling,
+  digest: Digest,
+  name: Text,
+) {
+  require decided.agree_with(uploads), decided.is_tallied(), decided.is_upgraded()
+  claim if decided.tally_of(ruling).names_with(digest) returns names {
+    names.all_distinct(each => each)
+      and names.has(name) == any id: Text {
+        decided.verdicts.row(id)?.ruling == ruling
+          and uploads.bundles.row(id) is some(row)
+          and row.advertiser == name
+          and row.has(digest)
+      }
+  }
+
+  rows = counted(decided.verdicts, ruling, digest, name)
+  prove if rows.size() > 0 { rows.has(rows.keys()[0]) }
 }
 
 // Taking the fewest means that one more condemnation never weakens the evidence.

@@ -12,7 +12,9 @@ pub const database = saved_state.Database<State>.new()
 
 // What's true of all the stored rows together. A new server starts out so, and `State.rules`
 // proves that every change keeps it so.
-pub spec fn State.is_valid(self) -> Bool { @catalog.is_valid() and @decisions.agree_with(@catalog) }
+pub spec fn State.is_valid(self) -> Bool {
+  @catalog.is_valid() and @decisions.agree_with(@catalog) and @decisions.is_tallied()
+}
 
 pub proof fn a_new_state_is_valid() { claim State {}.is_valid() }
 
@@ -57,7 +59,10 @@ pub State is saved_state.Stored {
 
     if not tx.skips_proof {
       proved require if before.is_valid() { after.is_valid() }
-      proved require if tx.role < roles.reviewer { after.only_adds_uploads_to(before) }
+      proved require if before.decisions.is_upgraded() { after.decisions.is_upgraded() }
+      proved require if before.decisions.is_upgraded() and tx.role < roles.reviewer {
+        after.only_adds_uploads_to(before)
+      }
     }
   }
 }

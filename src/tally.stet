@@ -19,11 +19,42 @@ pub spec fn Tally.bundles_with(self, digest: Digest, advertiser: Text) -> Int {
 
 // Adds one of an advertiser's bundles to the group if `change` is 1, or takes it out if it's -1.
 pub fn Tally.adjust(edit self, advertiser: Text, digests: [Digest], change: Int) {
-  for digest in digests {
+  claim @bundles.has_same_origin(old @bundles)
+  claim if digests.all_distinct(digest => digest) {
+    every file: Digest, name: Text {
+      @bundles_with(file, name)
+        == (old self).bundles_with(file, name)
+          + if name == advertiser and digests.has(file) { change } else { 0 }
+    }
+  }
+
+  for at, digest in digests {
+    invariant if digests.all_distinct(each => each) {
+      every file: Digest, name: Text {
+        @bundles_with(file, name)
+          == (old self).bundles_with(file, name)
+            + if name == advertiser and digests[..at].has(file) { change } else { 0 }
+      }
+    }
+
     key = (digest, advertiser)
     count = (@bundles.get(key) else 0) + change
     if count == 0 { @bundles.remove(key) } else { @bundles.put(key, count) }
   }
 }
 
-pub fn Tally.advertisers_with(self, digest: Digest) -> Size { @bundles.count_under(digest) }
+// Only claims call this, to say who is counted.
+pub fn Tally.names_with(self, digest: Digest) -> List<Text> {
+  claim result.all_distinct(name => name) and result.size == @bundles.count_in(:under(digest))
+  claim every name: Text { result.has(name) == (@bundles_with(digest, name) > 0) }
+
+  keys = @bundles.keys_in(:under(digest))
+  prove every key in keys { key.0 == digest }
+  keys.map(key => key.1)
+}
+
+pub fn Tally.advertisers_with(self, digest: Digest) -> Size {
+  claim result == @names_with(digest).size
+
+  @bundles.count_under(digest)
+}

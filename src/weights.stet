@@ -38,11 +38,11 @@ pub fn weight(facts: FileFacts) -> Weight {
 
   // The condemned advertisers count as one between them. Some may have come since `had` was saved.
   others = max(had - facts.condemned_advertisers, 0)
-  discounted(rarity(others + 1), facts.cleared_advertisers)
+  discounted(rarity(others), facts.cleared_advertisers)
 }
 
-// Halves at 11 advertisers, and reaches 0 at about a thousand.
-fn rarity(advertisers: AdvertiserCount) -> Weight { 1000 / (9 + advertisers) }
+// Halves at ten other advertisers, and reaches 0 at about a thousand.
+fn rarity(other_advertisers: Size) -> Weight { 1000 / (10 + other_advertisers) }
 
 // Halves at two cleared advertisers.
 fn discounted(full: Weight, cleared_advertisers: Size) -> Weight {
@@ -63,4 +63,10 @@ pub proof fn clearances_never_add_weight(facts: FileFacts, few: Size, many: Size
   require few <= many
   claim weight(FileFacts { ..facts, cleared_advertisers: few })
     >= weight(FileFacts { ..facts, cleared_advertisers: many })
+}
+
+pub proof fn condemnations_never_remove_weight(facts: FileFacts, few: Size, many: Size) {
+  require few <= many
+  claim weight(FileFacts { ..facts, condemned_advertisers: few })
+    <= weight(FileFacts { ..facts, condemned_advertisers: many })
 }
