@@ -2,6 +2,8 @@ import runtime
 import tasks
 import server/scenarios { anonymous }
 import ./clients { admin, judge, sign_up, submit, undo_verdict, with_server }
+import ./fixtures
+import ./decisions
 
 with scenarios
 
@@ -166,5 +168,19 @@ test "the largest bundles can be judged when the disk or the memory is full" {
 
     // The first of these only lowers counts, and the second removes their rows.
     for id in ids { undo_verdict(rae, id) }
+  })
+}
+
+test "serving an ad doesn't visit the judged bundles that share its file" {
+  var state = State {}
+  for i in 0..4_000 {
+    id = fixtures.add_bundle(edit state.catalog, "account {i}", ["library"])
+    ruling: decisions.Ruling = if i % 2 == 0 { :condemned } else { :cleared }
+    state.decisions.judge(fixtures.reviewer_tx(), state.catalog, id, ruling, "")
+  }
+
+  id = fixtures.add_bundle(edit state.catalog, "ann", ["library"])
+  tasks.isolated(limits: tasks.Limits { cpu: :total(250ms) }, () => {
+    for _ in 0..1_000 { expect find_served(state, id).advertiser == "ann" }
   })
 }
