@@ -1,3 +1,4 @@
+import runtime
 import server/scenarios { anonymous, kill, start }
 import ./clients { listed_ids, log_in, undo_verdict }
 import ./main
@@ -42,6 +43,20 @@ test "saved verdicts are scored by today's rule, at the first start and at later
       start([])
     }
 
+    expect_each_verdict_counted_once()
+  })
+}
+
+test "with no memory for the upgrade, nothing is served until a start that has some" {
+  with_old_data(() => {
+    runtime.simulate_memory_shortage(true)
+    since = scenarios.checkpoint()
+    start([])
+    expect since.exit_codes() == [1]
+    expect anonymous().get("/ads/{comeback}").end is :refused
+
+    runtime.simulate_memory_shortage(false)
+    start([])
     expect_each_verdict_counted_once()
   })
 }
