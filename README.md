@@ -31,18 +31,30 @@ settings create the first reviewer, who can appoint others. In another shell:
     curl -X DELETE $url/review/bundles/$id/verdict --oauth2-bearer $chief
     curl $url/ads/$copy/files/js/shoes.js
 
+**Restrict who can reach `/join`,** as with a proxy, since anyone who can may open an account. Enough
+accounts can slow the queue, fill the memory and then stop verdicts.
+
+The first start on an earlier release's data adds its verdicts to the counts of advertisers, and that
+release can't open the data afterward. That takes disk and memory. If memory is already nearly full,
+the start ends with "memory is full", and goes on where it stopped once `STET_MEMORY` is raised.
+
 ## Scoring
 
 Files are matched by their SHA-256 *digest*, so a new name hides nothing, but a changed byte does.
 A file that's trusted, or isn't in any condemned bundle, weighs 0. For any other, rounding down:
 
-    rarity = 1000 / (9 + advertisers who had the file when the bundle was condemned)
-    weight = rarity * 2 / (2 + cleared bundles that have the file)
+    rarity = 1000 / (9 + max(1, had - condemned advertisers + 1))
+    weight = rarity * 2 / (2 + cleared advertisers)
 
-If several condemned bundles have the file, the highest rarity applies. A bundle's score is the sum
-of its distinct files' weights. Its status is `condemned` or `cleared` if a reviewer has said so.
-Otherwise it's `held` with a score of 50 or more, and `unreviewed` below that. So a single file holds
-a bundle if up to 11 advertisers had it, and three cleared ads are enough to stop it doing so alone.
+Each condemnation saves how many advertisers have the file, and `had` is the lowest such count among
+those that stand. The other two count the different advertisers who have the file in a bundle that
+stands condemned, or cleared, right now. An advertiser with both kinds counts in both. Reviewers see
+the three as `advertisers_when_condemned`, `condemned_advertisers` and `cleared_advertisers`.
+
+A bundle's score is the sum of its distinct files' weights. Its status is `condemned` or `cleared` if
+a reviewer has said so. Otherwise it's `held` with a score of 50 or more, and `unreviewed` below that.
+So a single file holds a bundle if up to ten advertisers besides the condemned ones had it, and
+cleared ads from three advertisers are enough to stop it doing so alone.
 
 ## Routes
 
@@ -56,7 +68,7 @@ a bundle if up to 11 advertisers had it, and three cleared ads are enough to sto
 | Reviewer | `GET /review/queue` | The held bundles, highest score first. `min_score=1` adds weaker matches, and `related_to=ID` keeps those that share a weighted file with that bundle |
 | | `GET /review/bundles` | All bundles, newest first, or those with a `status` |
 | | `GET /review/bundles/:id`, `GET /review/bundles/:id/files/PATH` | A bundle with its evidence: each file that counts, why it weighs what it does, and up to ten condemned `sources` |
-| | `PUT`, `DELETE /review/bundles/:id/verdict` | Gives or reverses a verdict: a `ruling` of `condemned` or `cleared`, and an optional `reason` |
+| | `PUT`, `DELETE /review/bundles/:id/verdict` | Gives or reverses a verdict: a `ruling` of `condemned` or `cleared`, and an optional `reason`. It's 403 on one's own bundle |
 | | `GET /review/files/:digest`, `GET /review/trusted` | One file's weight, or the trusted files |
 | | `PUT`, `DELETE /review/trusted/:digest` | Trusts a file, given `{}` or a `reason`, or stops trusting it |
 | Admin | `PUT`, `DELETE /reviewers/:id` | Appoints or dismisses a reviewer |
@@ -71,6 +83,9 @@ An upload may have 200 files and 10 MiB, counting the form's own headers. An adv
 1 GiB, and list 100,000 files over all their bundles. A name may have 200 bytes, a path 255 and a
 reason 2,000.
 
+That a file is stored isn't secret from someone who has the same bytes. Identical files have the same
+ETag, and an advertiser at their quota gets 201 for a stored file and 403 for a new one.
+
 ## What's checked
 
 The numbers are those of the rules in NOTES.md. The proofs take the server library's word for its
@@ -79,11 +94,14 @@ tables, indexes and sign-in, and say nothing of a request that panics.
 **Proved of every change,** including those of routes that are added later:
 - Only reviewers and admins change a verdict or a file's trust (6). Anyone else's change leaves every
   decision and stored bundle as it was, so it can't get a held or condemned ad served (4).
+  The one exception is the upgrade at the start, which only names and counts old verdicts' advertisers.
+- Nobody gives, changes or reverses a verdict on their own bundle (4).
 - Each verdict is on a stored bundle, and lists exactly its files (2).
-- The table from which advertisers are counted agrees with the stored bundles (5).
+- The tables from which advertisers are counted agree with the stored bundles and the standing
+  verdicts (5, 8, 9).
 - A bundle belongs to whoever uploaded it, and the records of bundles and files never change (7).
 
-All but the count's table are also checked before each change is saved. These don't cover who's made a
+All but those tables are also checked before each change is saved. These don't cover who's made a
 reviewer. That only admins do so is tested, and package.stet lets only src/accounts.stet set a role.
 
 **Proved of an upload (7):**
@@ -97,9 +115,12 @@ reviewer. That only admins do so is tested, and package.stet lets only src/accou
 - A trusted file adds nothing (1), and nor does one that's in no condemned bundle. So a held bundle
   always shares an untrusted file with a stored bundle that stands condemned (2).
 - Giving or reversing a verdict, and trusting a file or ceasing to, change that decision and no
-  other. A file's clearances are exactly the standing ones, so a reversal takes its discount away (3).
+  other.
+- An advertiser counts once among a file's cleared advertisers if any of their bundles with it stands
+  cleared, and otherwise not at all. The same goes for the condemned ones (3, 8, 9).
 - A new ruling saves how many different advertisers have each file, and a repeated one keeps its
-  counts. A rarer file never weighs less, and more clearances never add weight (5).
+  counts. A lower `had` or more condemned advertisers never lower a weight, and more cleared
+  advertisers never raise it (5).
 
 **Proved of the lookups behind today's routes:**
 - `/ads` finds the bundle that was asked for exactly when it's neither held nor condemned, and a
@@ -111,17 +132,19 @@ reviewer. That only admins do so is tested, and package.stet lets only src/accou
 - The `/review` routes are for staff, and an advertiser lists and downloads only their own bundles.
   What `GET /bundles/:id` finds, or how it refuses, depends only on the caller's own bundle and its
   status. For `GET /ads/:id`, it depends only on a served ad's files (6). That doesn't cover timing,
-  an upload's reply or a download's headers. NOTES.md lists the known leaks.
+  an upload's reply or a download's headers, which can show that a file is stored.
 
 **Only checked at run time:**
 - That a new bundle's files are stored, before each change is saved.
-- That the count of advertisers in a weight is one that a standing condemnation saved for that file,
-  on every lookup (3).
+- That `had` is a count that a standing condemnation saved for that file, on every lookup (3).
 
 **Only tested:**
 - That this count is the *lowest* of them, since the store's index hides its order from proofs. So
   where a file's condemnations have different counts, the exact weight before and after a reversal
-  is only tested.
+  is only tested. So is the rule that condemning never lowers a weight and clearing never raises it (5).
+- That the upgrade reaches every old verdict before a request is served, which the proofs of the
+  counts and of rule 4 assume. The tests open data that the earlier release wrote.
+- That serving an ad doesn't visit the judged bundles that share its files.
 - That staff means reviewers and admins, and that every path that's accepted can be downloaded.
 - That a page of `/review/bundles` fits in a request's CPU time, among a thousand large bundles.
   The queue has no such bound, and takes longer the more bundles have a condemned file.
