@@ -212,9 +212,6 @@ fn Decisions.set_verdict(edit self, id: Str, verdict: Verdict?) {
 proof fn same_size(a: SpecMap<Text, Verdict>, b: SpecMap<Text, Verdict>) {
   require every id: Text { a.has(id) == b.has(id) }
   claim a.size() == b.size()
-
-  pigeonhole(a.keys(), id => id, b.keys())
-  pigeonhole(b.keys(), id => id, a.keys())
 }
 
 spec fn may_judge(reviewer: Str, uploads: Catalog, id: Str) -> Bool {

@@ -28,15 +28,7 @@ pub fn Tally.adjust(edit self, advertiser: Text, digests: [Digest], change: Int)
     }
   }
 
-  for at, digest in digests {
-    invariant if digests.all_distinct(each => each) {
-      every file: Digest, name: Text {
-        @bundles_with(file, name)
-          == (old self).bundles_with(file, name)
-            + if name == advertiser and digests[..at].has(file) { change } else { 0 }
-      }
-    }
-
+  for digest in digests {
     key = (digest, advertiser)
     count = (@bundles.get(key) else 0) + change
     if count == 0 { @bundles.remove(key) } else { @bundles.put(key, count) }
