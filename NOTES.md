@@ -11,13 +11,18 @@ None.
 4. A held or condemned ad is never served, and nothing that an advertiser does can release it. Nobody
    gives, changes or reverses a verdict on their own bundle, not even an admin. A reviewer may still
    judge others' bundles and trust any file, even if that releases their own.
-5. A rarer file never weighs less, and one that's in more cleared ads never weighs more.
-   Condemning a bundle never lowers a file's weight, and clearing one never raises it.
+5. Of two files that are both blamed or both not, the rarer never weighs less, and the one that's in
+   more cleared ads never weighs more. Condemning a bundle never lowers a file's weight, unless it
+   changes a standing condemnation's blame, and clearing one never raises it.
 6. Only reviewers give verdicts, trust files and see evidence. Other advertisers see nothing of mine
    but the ads that are served.
 7. What I uploaded comes back byte for byte, even after a crash, and identical files are stored once.
 8. However many of one advertiser's bundles are cleared, they discount a file no more than one would.
-9. The advertisers who stand condemned with a file count as one between them.
+9. The advertisers who stand condemned with a file count as one between them. A condemnation that
+   blames only other files isn't one with that file.
+10. A condemnation that blames some files never counts against a bundle that has none of them.
+11. A bundle with no verdict is held whenever it has a blamed file that isn't trusted.
+12. A preview changes nothing, and tells exactly what that verdict or reversal would do if it came next.
 
 ## Other rules
 - Bundles and accounts can't be edited or deleted, since any bundle may be needed as evidence.
@@ -28,8 +33,15 @@ None.
 - New evidence doesn't reopen a cleared bundle.
 - A dismissed reviewer's decisions stand. So does a verdict that an earlier release let someone give
   on their own bundle, until another reviewer changes it.
-- Repeating a ruling replaces its reason and reviewer, but keeps its counts of advertisers. Reversing
-  it and giving it again counts them afresh. Only the standing verdict is kept.
+- Repeating a ruling replaces its reason, reviewer and blame, but keeps its counts of advertisers, for
+  all of the bundle's files. Reversing it and giving it again counts them afresh. Only the standing
+  verdict is kept.
+- Condemning a cleared bundle ends its clearance of all its files, even those that aren't blamed. So
+  other condemnations may then weigh more, just as if the clearance were reversed.
+- A `blame` of `null` is the same as none.
+- A verdict or a preview gets 400 for a body that can't be read, then 404 or 403 for its bundle, and
+  only then 400 for a `blame` that's empty, isn't that bundle's or goes with the wrong ruling.
+- A file's blaming `sources`, and then its others, go by the lowest saved count and then by age.
 - A bundle whose verdict is reversed is scored like any other, so it may be held. Reversing when
   there's no verdict changes nothing, and succeeds unless the bundle is one's own.
 - A file can be trusted before anyone has uploaded it.
