@@ -2,6 +2,7 @@
 import json
 import multipart
 import server/scenarios { Reply, TestClient, anonymous, as_user }
+import ./bundle { digest_of }
 import ./main
 
 pub fn with_server(scene: fn()) {
@@ -41,6 +42,17 @@ pub fn judge(reviewer: TestClient, id: Str, ruling: Str) {
   expect reviewer.put("/review/bundles/{id}/verdict", body).text_at("status") == ruling
 }
 
+// The body of a condemnation that blames the files with these contents.
+pub fn blaming(contents: [Text]) -> Text {
+  digests = contents.map(content => digest_of(content))
+  json.object().put("ruling", "condemned").put("blame", digests).finish()
+}
+
+pub fn blame(reviewer: TestClient, id: Str, contents: [Text]) {
+  reply = reviewer.put("/review/bundles/{id}/verdict", blaming(contents))
+  expect reply.text_at("status") == "condemned"
+}
+
 pub fn undo_verdict(reviewer: TestClient, id: Str) {
   expect reviewer.delete("/review/bundles/{id}/verdict").status() == 200
 }
@@ -57,4 +69,21 @@ pub fn listed_ids(client: TestClient, path: Str) -> List<Text> {
     for listed in page.at("bundles").items() { ids.push(listed.at("id").text()) }
     cursor = page.at("next").opt_text() else return ids
   }
+}
+
+// Each of these bundles comes from a new advertiser, and has just the script.
+pub fn submit_copies(count: Size) -> List<Text> {
+  List.filled_by(count, i => submit(sign_up("shop{i}"), ["script"]))
+}
+
+pub fn expect_scored(reviewer: TestClient, ids: [Text], score: Int, status: Str) {
+  for id in ids {
+    report = reviewer.get("/review/bundles/{id}")
+    expect report.int_at("score") == score and report.text_at("status") == status
+    expect anonymous().get("/ads/{id}").status() == if status == "held" { 404 } else { 200 }
+  }
+}
+
+pub fn in_evidence(reviewer: TestClient, id: Str, field: Str) -> Int {
+  reviewer.get("/review/bundles/{id}").int_at("evidence.0.{field}")
 }

@@ -34,6 +34,9 @@ pub data Verdict {
   // Whose bundle it is. It's none if the verdict was saved before there were tallies, and isn't in
   // one yet.
   advertiser: Text?,
+  // The files that a condemnation blames, in ascending order. It then says nothing about the rest,
+  // but `files` keeps their counts, in case it's repeated with other blame or none.
+  blame: List<Digest> = [],
 }
 
 spec fn Verdict.lists(self, digest: Digest) -> Bool {
@@ -45,19 +48,38 @@ spec fn Verdict.lists_files_of(self, judged: Bundle) -> Bool {
     and every digest: Digest { @lists(digest) == judged.has(digest) }
 }
 
-spec fn Verdict.condemns(self, digest: Digest) -> Bool { @ruling is :condemned and @lists(digest) }
+spec fn Verdict.covers(self, digest: Digest) -> Bool {
+  @lists(digest) and (@blame.is_empty() or @blame.has(digest))
+}
+
+fn Verdict.leaves_out(self, digest: Digest) -> Bool {
+  not @blame.is_empty() and not @blame.has(digest)
+}
+
+fn Verdict.covered_digests(self) -> List<Digest> {
+  claim every digest: Digest { result.has(digest) == @covers(digest) }
+  claim if @files.all_distinct(file => file.digest) { result.all_distinct(digest => digest) }
+
+  var digests = @files.map(file => file.digest)
+  digests.retain(digest => not @leaves_out(digest))
+  digests
+}
+
+spec fn Verdict.condemns(self, digest: Digest) -> Bool { @ruling is :condemned and @covers(digest) }
+
+spec fn Verdict.blames(self, digest: Digest) -> Bool { @condemns(digest) and @blame.has(digest) }
 
 spec fn Verdict.clears(self, digest: Digest) -> Bool { @ruling is :cleared and @lists(digest) }
 
 spec fn Verdict.condemns_with_count(self, digest: Digest, advertisers: Int) -> Bool {
-  @ruling is :condemned
+  @condemns(digest)
     and any file in @files { file.digest == digest and file.advertisers == advertisers }
 }
 
 spec fn counts_for(verdict: Verdict?, ruling: Ruling, digest: Digest, name: Text) -> Bool {
   verdict is some(given)
     and given.ruling == ruling
-    and given.lists(digest)
+    and given.covers(digest)
     and given.advertiser == name
 }
 
@@ -66,6 +88,7 @@ pub data VerdictIndexes {
   condemned: store.Index<Digest>,
   cleared: store.Index<Digest>,
   condemned_by_rarity: store.Index<(Digest, AdvertiserCount)>,
+  blamed: store.Index<Digest>,
 }
 
 pub VerdictIndexes is store.Indexes<Text, Verdict> {
@@ -87,12 +110,17 @@ pub VerdictIndexes is store.Indexes<Text, Verdict> {
         == ((old @condemned_by_rarity).has(key) or verdict.condemns_with_count(key.0, key.1))
     }
 
+    claim every digest: Digest {
+      @blamed.has(digest) == ((old @blamed).has(digest) or verdict.blames(digest))
+    }
+
     @ruling.add(verdict.ruling.name)
     for file in verdict.files {
       match verdict.ruling {
-        :condemned => {
+        :condemned => if not verdict.leaves_out(file.digest) {
           @condemned.add(file.digest)
           @condemned_by_rarity.add((file.digest, file.advertisers))
+          if verdict.blame.has(file.digest) { @blamed.add(file.digest) }
         }
         :cleared => @cleared.add(file.digest)
       }
@@ -169,7 +197,7 @@ fn Decisions.adjust_tally(edit self, verdict: Verdict, change: Int) {
   }
 
   advertiser = verdict.advertiser else return
-  digests = verdict.files.map(file => file.digest)
+  digests = verdict.covered_digests()
   match verdict.ruling {
     :condemned => @condemned.adjust(advertiser, digests, change)
     :cleared => @cleared.adjust(advertiser, digests, change)
@@ -224,6 +252,34 @@ fn find_to_judge(reviewer: Str, uploads: Catalog, id: Str) -> Bundle {
   judged
 }
 
+spec fn may_blame(ruling: Ruling, judged: Bundle, blame: List<Digest>?) -> Bool {
+  digests = blame else return true
+  ruling is :condemned and digests.size > 0 and every digest in digests { judged.has(digest) }
+}
+
+// Returns the blame as it's saved.
+fn check_blame(ruling: Ruling, judged: Bundle, blame: List<Digest>?) -> List<Digest> {
+  claim succeeds == may_blame(ruling, judged, blame)
+  claim if succeeds {
+    every digest: Digest {
+      result.has(digest) == (blame is some(given) and given.has(digest))
+    }
+  }
+
+  digests = blame else return []
+  if ruling is not :condemned {
+    fail error.bad_request("only a condemnation may have `blame`")
+  }
+
+  if digests.is_empty() { fail error.bad_request("`blame` can't be empty") }
+  own = judged.digests()
+  if not digests.all(digest => own.has(digest)) {
+    fail error.bad_request("`blame` may only have this bundle's digests")
+  }
+
+  Set.of(digests).keys().sorted()
+}
+
 // Gives a bundle a verdict, in place of any that it had.
 pub fn Decisions.judge(
   edit self,
@@ -232,8 +288,13 @@ pub fn Decisions.judge(
   id: Str,
   ruling: Ruling,
   reason: Reason,
+  blame: List<Digest>? = none,
 ) {
-  claim succeeds == may_judge(tx.user_id, uploads, id)
+  claim succeeds
+    == (may_judge(tx.user_id, uploads, id)
+      and uploads.bundles.row(id) is some(row)
+      and may_blame(ruling, row, blame))
+
   claim if succeeds { @verdicts.row(id)?.ruling == ruling }
   claim if succeeds {
     @verdicts.row(id)?.signoff == Signoff { reviewer: tx.user_id, at: tx.now, reason }
@@ -241,6 +302,13 @@ pub fn Decisions.judge(
 
   claim @verdicts.differs_only_at(old @verdicts, id) and identical(@trusted, old @trusted)
   claim if fails { identical(self, old self) }
+
+  // The blame is just what was given, whatever it was before.
+  claim if succeeds and @verdicts.row(id) is some(saved) {
+    every digest: Digest {
+      saved.blame.has(digest) == (blame is some(given) and given.has(digest))
+    }
+  }
 
   // A repeated ruling keeps its counts, and any other counts each of the bundle's files afresh.
   claim if succeeds and @verdicts.row(id) is some(saved) {
@@ -254,6 +322,7 @@ pub fn Decisions.judge(
   }
 
   judged = find_to_judge(tx.user_id, uploads, id)
+  blamed = check_blame(ruling, judged, blame)
 
   // Repeating a ruling keeps its counts, or it would release the copies that have come since.
   files = if @verdicts.get(id) is some(earlier) and earlier.ruling == ruling {
@@ -264,7 +333,7 @@ pub fn Decisions.judge(
   }
 
   signoff = sign_off(tx, reason)
-  @set_verdict(id, Verdict { ruling, signoff, files, advertiser: judged.advertiser })
+  @set_verdict(id, Verdict { ruling, signoff, files, advertiser: judged.advertiser, blame: blamed })
 }
 
 pub fn Decisions.reverse_verdict(edit self, tx: Tx, uploads: Catalog, id: Str) {
@@ -316,6 +385,12 @@ pub spec fn Decisions.condemns(self, digest: Digest) -> Bool {
   }
 }
 
+pub spec fn Decisions.blames(self, digest: Digest) -> Bool {
+  any id: Text {
+    @verdicts.row(id) is some(verdict) and verdict.blames(digest)
+  }
+}
+
 pub fn Decisions.condemned_files(self) -> List<Digest> {
   claim result.all_distinct(digest => digest)
   claim every digest: Digest { result.has(digest) == @condemns(digest) }
@@ -330,11 +405,13 @@ pub fn Decisions.condemned_files(self) -> List<Digest> {
       if not _rest.rows_left().has(id)
           and @verdicts.row(id) is some(done)
           and done.ruling is :condemned {
-        every file in done.files { files.has(file.digest) }
+        every digest: Digest {
+          if done.covers(digest) { files.has(digest) }
+        }
       }
     }
 
-    files.extend(row.read(verdict => verdict.files.map(file => file.digest)))
+    files.extend(row.read(verdict => verdict.covered_digests()))
   }
 
   files.keys()
@@ -359,21 +436,26 @@ pub fn Decisions.cleared_bundles(self, digest: Digest) -> Int {
 
 pub fn Decisions.facts_about(self, digest: Digest) -> FileFacts {
   claim result.is_trusted == (@trusted.row(digest) is not none)
+  claim result.is_blamed == @blames(digest)
   claim (result.advertisers_when_condemned is not none) == @condemns(digest)
   claim if result.advertisers_when_condemned is some(count) { @condemns_with_count(digest, count) }
   claim result.condemned_advertisers == @tally_of(:condemned).names_with(digest).size
   claim result.cleared_advertisers == @tally_of(:cleared).names_with(digest).size
 
+  had = @fewest_advertisers_when_condemned(digest)
   FileFacts {
     is_trusted: @trusted.has(digest),
+    // Most files aren't condemned, and serving those needs no lookup for blame.
+    is_blamed: had is not none and @verdicts.count_by(it => it.blamed, digest) > 0,
     cleared_advertisers: @cleared.advertisers_with(digest),
     condemned_advertisers: @condemned.advertisers_with(digest),
-    advertisers_when_condemned: @fewest_advertisers_when_condemned(digest),
+    advertisers_when_condemned: had,
   }
 }
 
-// An advertiser counts once if any of their bundles with the file has that ruling now, and
-// otherwise not at all. `State.rules` proves that every change keeps what this requires.
+// An advertiser counts once if any of their bundles with the file has that ruling now, without
+// blame or blaming that file, and otherwise not at all. `State.rules` proves that every change
+// keeps what this requires.
 pub proof fn each_judged_advertiser_counts_once(
   uploads: Catalog,
   decided: Decisions,
@@ -385,7 +467,9 @@ pub proof fn each_judged_advertiser_counts_once(
   claim if decided.tally_of(ruling).names_with(digest) returns names {
     names.all_distinct(each => each)
       and names.has(name) == any id: Text {
-        decided.verdicts.row(id)?.ruling == ruling
+        decided.verdicts.row(id) is some(verdict)
+          and verdict.ruling == ruling
+          and (verdict.blame.is_empty() or verdict.blame.has(digest))
           and uploads.bundles.row(id) is some(row)
           and row.advertiser == name
           and row.has(digest)

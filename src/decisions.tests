@@ -13,6 +13,7 @@ test "a file's facts follow the verdicts on its bundles" {
   decided.judge(reviewer_tx(), uploads, second, :condemned, "")
   expect decided.facts_about(script) == FileFacts {
     is_trusted: false,
+    is_blamed: false,
     cleared_advertisers: 1,
     condemned_advertisers: 1,
     advertisers_when_condemned: 1,
@@ -22,6 +23,7 @@ test "a file's facts follow the verdicts on its bundles" {
   expect decided.cleared_bundles(script) == 2
   expect decided.facts_about(script) == FileFacts {
     is_trusted: false,
+    is_blamed: false,
     cleared_advertisers: 1,
     condemned_advertisers: 0,
     advertisers_when_condemned: none,

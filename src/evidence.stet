@@ -64,6 +64,7 @@ pub fn summary(decided: Decisions, id: Str, row: Bundle) -> Summary {
 pub data BundleReport is Json {
   summary: Flat<Summary>,
   verdict: Signoff?,
+  blame: List<Digest>?,
   files: List<Entry>,
   evidence: List<FileReport>,  // The files that add to the score, heaviest first.
 }
@@ -78,9 +79,11 @@ pub fn on_bundle(decided: Decisions, id: Str, row: Bundle) -> BundleReport {
   reports = row.digests().map(digest => on_file(decided, digest))
   prove reports.sum(file => file.weight)
     == row.digests().sum(digest => file_weight(decided, digest))
+  verdict = decided.verdicts.get(id)
   BundleReport {
     summary: Flat(summary(decided, id, row)),
-    verdict: decided.verdicts.get(id)?.signoff,
+    verdict: verdict?.signoff,
+    blame: if verdict is some(given) and not given.blame.is_empty() { given.blame } else { none },
     files: row.entries,
     evidence: reports.filter(file => file.weight > 0).sorted_by(file => -file.weight),
   }

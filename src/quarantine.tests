@@ -17,6 +17,7 @@ type Action =
   | upload(Person, Files)
   | spread(File)  // Each alias uploads it, unless they have already.
   | condemn(u8)
+  | blame(u8, [u8; 2])  // The last two numbers each pick one of that ad's files.
   | clear(u8)
   | undo(u8)
   | trust(File)
@@ -28,20 +29,32 @@ type Actions = List<Action> where it.size <= 16
 
 // A condemnation holds the number of ads that there were when it was given.
 type Judgment = undecided | cleared | condemned(Size)
-data Ad { id: Text, account: Int, files: Files, judgment: Judgment = :undecided }
+
+data Ad {
+  id: Text,
+  account: Int,
+  files: Files,
+  judgment: Judgment = :undecided,
+  blame: List<File> = [],
+}
+
 data Model { ads: List<Ad> = [], trusted: List<File> = [] }
 
 fn has_uploaded(ads: [Ad], account: Int, file: File) -> Bool {
   ads.any(ad => ad.account == account and ad.files.has(file))
 }
 
-// A condemned ad that has some file, and how many advertisers had that file at the time.
+fn Ad.covers(self, file: File) -> Bool {
+  if @blame.is_empty() { @files.has(file) } else { @blame.has(file) }
+}
+
+// A condemned ad that covers some file, and how many advertisers had that file at the time.
 data Source { id: Text, advertisers: Int }
 
 fn Model.sources(self, file: File) -> List<Source> {
   var sources = List<Source>()
   for source in @ads {
-    if source.files.has(file) and source.judgment is :condemned(ad_count) {
+    if source.covers(file) and source.judgment is :condemned(ad_count) {
       accounts = @ads[..ad_count].filter(ad => ad.files.has(file)).map(ad => ad.account)
       sources.push(Source { id: source.id, advertisers: Set.of(accounts).size })
     }
@@ -60,12 +73,13 @@ fn Model.cleared_advertisers(self, file: File) -> Int {
 }
 
 fn Model.condemned_advertisers(self, file: File) -> Int {
-  condemned = @ads.filter(ad => ad.judgment is :condemned(_) and ad.files.has(file))
+  condemned = @ads.filter(ad => ad.judgment is :condemned(_) and ad.covers(file))
   Set.of(condemned.map(ad => ad.account)).size
 }
 
 fn Model.weight(self, file: File) -> Int {
   if @trusted.has(file) { return 0 }
+  if @ads.any(ad => ad.blame.has(file)) { return 100 }
   had = @sources(file).map(source => source.advertisers).min() else return 0
   rarity = 1000 / (9 + max(1, had - @condemned_advertisers(file) + 1))
   rarity * 2 / (2 + @cleared_advertisers(file))
@@ -97,7 +111,7 @@ data Evidence is Json {
   sources: List<Text>,
 }
 
-data Report is Json { status: Text, score: Int, evidence: List<Evidence> }
+data Report is Json { status: Text, score: Int, blame: List<Text>?, evidence: List<Evidence> }
 
 fn Model.evidence(self, file: File) -> Evidence {
   sources = @sources(file).sorted_by(source => source.advertisers)
@@ -131,16 +145,27 @@ fn Model.act(edit self, action: Action, people: [TestClient], reviewer: TestClie
       edit ad = @ads[number % ad_count]
       judge(reviewer, ad.id, "condemned")
       if ad.judgment is not :condemned(_) { ad.judgment = :condemned(ad_count) }
+      ad.blame = []
+    }
+    :blame(number, picks) => {
+      ad_count = @ads.size
+      edit ad = @ads[number % ad_count]
+      picked = picks.map(pick => ad.files[pick % ad.files.size])
+      clients.blame(reviewer, ad.id, picked.map(file => copy file.name))
+      if ad.judgment is not :condemned(_) { ad.judgment = :condemned(ad_count) }
+      ad.blame = picked
     }
     :clear(number) => {
       edit ad = @ads[number % @ads.size]
       judge(reviewer, ad.id, "cleared")
       ad.judgment = :cleared
+      ad.blame = []
     }
     :undo(number) => {
       edit ad = @ads[number % @ads.size]
       undo_verdict(reviewer, ad.id)
       ad.judgment = :undecided
+      ad.blame = []
     }
     :trust(file) => {
       expect reviewer.put(trust_path(file), `{}`).status() == 200
@@ -170,6 +195,8 @@ fn Model.expect_same_reports(self, reviewer: TestClient) {
   for ad in @ads {
     report = json.decode<Report>(reviewer.get("/review/bundles/{ad.id}").body)
     expect report.status == @status(ad) and report.score == @score(ad)
+    blamed = File.all.filter(file => ad.blame.has(file)).map(file => file.digest()).sorted()
+    expect report.blame == if blamed.is_empty() { none } else { some(blamed) }
 
     counted =
       on_files.filter(it => it.weight > 0 and ad.files.any(file => file.digest() == it.digest))
@@ -270,4 +297,9 @@ test "the evidence names ten sources, starting with the rarest and not the oldes
     [:upload(:ann, [:a; 3]), :spread(:a), :condemn(9), :upload(:bo, [:a; 3])],
     later + [:condemn(10)],
   )
+}
+
+test "a trusted file may be blamed, and blame ends with its condemnation" with scenarios {
+  lift = each(Action.undo(2), Action.clear(2), Action.condemn(2), Action.blame(2, [2, 2]))
+  expect_agreement(shared_file, [:trust(:a), :blame(2, [0, 2]), :distrust(:a), :lose_power, lift])
 }

@@ -1,6 +1,10 @@
 import tasks
-import server/scenarios { TestClient, anonymous, kill, start }
-import ./clients { admin, judge, sign_up, statuses, submit, undo_verdict, with_server }
+import server/scenarios { kill, start }
+import ./bundle { digest_of }
+import ./clients {
+  admin, blame, blaming, expect_scored, in_evidence, judge, sign_up, statuses, submit,
+  submit_copies, undo_verdict, with_server,
+}
 
 with scenarios
 
@@ -93,23 +97,6 @@ test "a trusted file doesn't count, for as long as it's trusted" {
     expect rae.put("/review/trusted/{library}", `{}`).status() == 200
     expect statuses(rae, others) == ["unreviewed", "held"]
   })
-}
-
-// Each of these bundles comes from a new advertiser, and has just the script.
-fn submit_copies(count: Size) -> List<Text> {
-  List.filled_by(count, i => submit(sign_up("shop{i}"), ["script"]))
-}
-
-fn expect_scored(reviewer: TestClient, ids: [Text], score: Int, status: Str) {
-  for id in ids {
-    report = reviewer.get("/review/bundles/{id}")
-    expect report.int_at("score") == score and report.text_at("status") == status
-    expect anonymous().get("/ads/{id}").status() == if status == "held" { 404 } else { 200 }
-  }
-}
-
-fn in_evidence(reviewer: TestClient, id: Str, field: Str) -> Int {
-  reviewer.get("/review/bundles/{id}").int_at("evidence.0.{field}")
 }
 
 test "a second banned advertiser tips a widespread file, until either ban is reversed" {
@@ -243,5 +230,86 @@ test "a reviewer may judge others' bundles and trust files, even if that release
     }
 
     expect_scored(rae, [own], 0, "unreviewed")
+  })
+}
+
+test "a blamed file holds every copy, however common or cleared it is, unless it's trusted" {
+  with_server(() => {
+    (ids, rae) = (submit_copies(32), admin())
+    judge(rae, ids[0], "condemned")
+    expect_scored(rae, ids[1..], 24, "unreviewed")
+    blame(rae, ids[0], ["script"])
+    expect_scored(rae, ids[1..], 100, "held")
+    expect in_evidence(rae, ids[1], "advertisers_when_condemned") == 32
+
+    for id in ids[1..4] { judge(rae, id, "cleared") }
+    expect_scored(rae, ids[4..], 100, "held")
+
+    trust_path = "/review/trusted/{digest_of("script")}"
+    expect rae.put(trust_path, `{}`).status() == 200
+    expect_scored(rae, ids[4..], 0, "unreviewed")
+    expect rae.delete(trust_path).status() == 200
+    expect_scored(rae, ids[4..], 100, "held")
+    kill()
+    start([])
+    expect_scored(rae, ids[4..], 100, "held")
+  })
+}
+
+test "blame spares a bundle's other files, until the condemnation is repeated without it" {
+  with_server(() => {
+    ann = submit(sign_up("ann"), ["logo"])
+    bo = submit(sign_up("bo"), ["script", "logo"])
+    (cy, rae) = (submit(sign_up("cy"), ["script"]), admin())
+    judge(rae, bo, "condemned")
+    expect_scored(rae, [ann, cy], 90, "held")
+
+    blame(rae, bo, ["script", "script"])
+    expect rae.get("/review/bundles/{bo}").json_at("blame") == json.encode([digest_of("script")])
+    expect_scored(rae, [cy], 100, "held")
+    expect_scored(rae, [ann], 0, "unreviewed")
+    logo = rae.get("/review/files/{digest_of("logo")}")
+    expect logo.int_at("condemned_bundles") == 0 and logo.int_at("sources.size") == 0
+
+    dee = submit(sign_up("dee"), ["logo"])
+    judge(rae, bo, "condemned")
+    expect_scored(rae, [ann, cy, dee], 90, "held")
+    report = rae.get("/review/bundles/{bo}")
+    expect not report.body.contains(`"blame"`)
+  })
+}
+
+test "another condemnation can give weight to a file that blame left out" {
+  with_server(() => {
+    (ann, cy) = (submit(sign_up("ann"), ["logo"]), submit(sign_up("cy"), ["logo"]))
+    (bo, rae) = (submit(sign_up("bo"), ["script", "logo"]), admin())
+    blame(rae, bo, ["script"])
+    judge(rae, cy, "condemned")
+    expect_scored(rae, [ann], 83, "held")
+
+    logo = rae.get("/review/files/{digest_of("logo")}")
+    expect logo.int_at("advertisers_when_condemned") == 3
+    expect logo.int_at("condemned_advertisers") == 1
+    expect logo.json_at("sources") == json.encode([cy])
+  })
+}
+
+test "blame has to be a condemnation's, and name some of the bundle's own files" {
+  with_server(() => {
+    (id, rae) = (submit(sign_up("bo"), ["script"]), admin())
+    blame(rae, id, ["script"])
+    report = rae.get("/review/bundles/{id}").body
+    bodies: List<Text> = [
+      blaming([]),
+      `{"ruling":"condemned","blame":["zz"]}`,
+      blaming(["script", "logo"]),
+      blaming(["script"]).replace("condemned", "cleared"),
+      `{"ruling":"cleared","blame":[]}`,
+    ]
+
+    for body in bodies {
+      expect rae.put("/review/bundles/{id}/verdict", body).status() == 400
+      expect rae.get("/review/bundles/{id}").body == report
+    }
   })
 }

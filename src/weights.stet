@@ -9,10 +9,11 @@ pub type AdvertiserCount = Size where it >= 1
 // All that a file's weight depends on. Held bundles have no place here.
 pub data FileFacts {
   is_trusted: Bool,
+  is_blamed: Bool,
   cleared_advertisers: Size,
   condemned_advertisers: Size,
-  // How many advertisers had the file when a bundle was condemned with it. It's none if the file
-  // isn't in a condemned bundle.
+  // How many advertisers had the file when a bundle was condemned with it. It's none if no
+  // condemnation covers the file.
   advertisers_when_condemned: AdvertiserCount?,
 }
 
@@ -22,7 +23,7 @@ pub fn weight(facts: FileFacts) -> Weight {
   // The formula in README.md.
   claim if not facts.is_trusted and facts.advertisers_when_condemned is some(count) {
     full = 1000 / (9 + max(1, count - facts.condemned_advertisers + 1))
-    result == full * 2 / (2 + facts.cleared_advertisers)
+    result == if facts.is_blamed { 100 } else { full * 2 / (2 + facts.cleared_advertisers) }
   }
 
   // One file that only condemned advertisers had is enough, even after a mistaken clearance.
@@ -35,6 +36,7 @@ pub fn weight(facts: FileFacts) -> Weight {
 
   if facts.is_trusted { return 0 }
   had = facts.advertisers_when_condemned else return 0
+  if facts.is_blamed { return 100 }
 
   // The condemned advertisers count as one between them. Some may have come since `had` was saved.
   others = max(had - facts.condemned_advertisers, 0)

@@ -1,6 +1,7 @@
 fn suspect(advertisers: AdvertiserCount, cleared_advertisers: Size = 0) -> FileFacts {
   FileFacts {
     is_trusted: false,
+    is_blamed: false,
     cleared_advertisers,
     condemned_advertisers: 1,
     advertisers_when_condemned: advertisers,
@@ -31,6 +32,12 @@ test "files that are common among cleared ads are discounted" {
   for (cleared, expected) in [(0, 100), (1, 66), (2, 50), (3, 40), (18, 10), (199, 0)] {
     expect weight(suspect(1, cleared)) == expected
   }
+}
+
+test "a blamed file weighs 100 however common it is, unless it's trusted" {
+  blamed = FileFacts { ..suspect(each(1, 32, 5_000), each(0, 3, 500)), is_blamed: true }
+  expect weight(blamed) == 100
+  expect weight(FileFacts { ..blamed, is_trusted: true }) == 0
 }
 
 expect weight(suspect(11, cleared_advertisers: 2)) == 25
