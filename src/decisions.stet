@@ -89,6 +89,7 @@ pub data VerdictIndexes {
   cleared: store.Index<Digest>,
   condemned_by_rarity: store.Index<(Digest, AdvertiserCount)>,
   blamed: store.Index<Digest>,
+  blamed_by_rarity: store.Index<(Digest, AdvertiserCount)>,
 }
 
 pub VerdictIndexes is store.Indexes<Text, Verdict> {
@@ -120,7 +121,10 @@ pub VerdictIndexes is store.Indexes<Text, Verdict> {
         :condemned => if not verdict.leaves_out(file.digest) {
           @condemned.add(file.digest)
           @condemned_by_rarity.add((file.digest, file.advertisers))
-          if verdict.blame.has(file.digest) { @blamed.add(file.digest) }
+          if verdict.blame.has(file.digest) {
+            @blamed.add(file.digest)
+            @blamed_by_rarity.add((file.digest, file.advertisers))
+          }
         }
         :cleared => @cleared.add(file.digest)
       }

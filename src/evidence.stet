@@ -2,6 +2,7 @@
 import format { Flat }
 import json { Json }
 import ./bundle { Bundle, Digest, Entry }
+import ./catalog { Catalog }
 import ./decisions { Decisions, Signoff }
 import ./quarantine { Status, file_weight }
 import ./weights { Weight }
@@ -17,14 +18,25 @@ pub data FileReport is Json {
   cleared_bundles: Int,
   condemned_advertisers: Int,
   condemned_bundles: Int,
-  sources: List<Text>,  // Some of those bundles' ids, starting with the lowest saved count's.
+  blamed_bundles: Int,  // Those of them that blame the file.
+  sources: List<Text>,
+}
+
+// Some of the condemned bundles' ids. Those that blame the file come first, and each kind starts
+// with the lowest saved count's.
+fn sources_of(decided: Decisions, digest: Digest) -> List<Text> {
+  blaming = decided.verdicts.all_by(it => it.blamed_by_rarity).under(digest)
+  condemning = decided.verdicts.all_by(it => it.condemned_by_rarity).under(digest)
+  var sources = blaming.limit(max_sources_shown).keys()
+  for id in condemning.limit(max_sources_shown).keys() { sources.push_unique(id) }
+  sources.truncate(max_sources_shown)
+  sources
 }
 
 pub fn on_file(decided: Decisions, digest: Digest) -> FileReport {
   claim result.digest == digest and result.weight == file_weight(decided, digest)
 
   facts = decided.facts_about(digest)
-  sources = decided.verdicts.all_by(it => it.condemned_by_rarity).under(digest)
   FileReport {
     digest,
     weight: weights.weight(facts),
@@ -34,7 +46,8 @@ pub fn on_file(decided: Decisions, digest: Digest) -> FileReport {
     cleared_bundles: decided.cleared_bundles(digest),
     condemned_advertisers: facts.condemned_advertisers,
     condemned_bundles: decided.verdicts.count_by(it => it.condemned, digest),
-    sources: sources.limit(max_sources_shown).keys(),
+    blamed_bundles: decided.verdicts.count_by(it => it.blamed, digest),
+    sources: sources_of(decided, digest),
   }
 }
 
@@ -61,15 +74,18 @@ pub fn summary(decided: Decisions, id: Str, row: Bundle) -> Summary {
   }
 }
 
+// One of a bundle's files, and how many different advertisers have it now.
+pub data ListedFile is Json { entry: Flat<Entry>, advertisers: Int }
+
 pub data BundleReport is Json {
   summary: Flat<Summary>,
   verdict: Signoff?,
   blame: List<Digest>?,
-  files: List<Entry>,
+  files: List<ListedFile>,
   evidence: List<FileReport>,  // The files that add to the score, heaviest first.
 }
 
-pub fn on_bundle(decided: Decisions, id: Str, row: Bundle) -> BundleReport {
+pub fn on_bundle(uploads: Catalog, decided: Decisions, id: Str, row: Bundle) -> BundleReport {
   // The evidence is all of the score, and has only files that count against this bundle.
   claim result.evidence.sum(file => file.weight) == quarantine.score(decided, row)
   claim every file in result.evidence {
@@ -84,7 +100,10 @@ pub fn on_bundle(decided: Decisions, id: Str, row: Bundle) -> BundleReport {
     summary: Flat(summary(decided, id, row)),
     verdict: verdict?.signoff,
     blame: if verdict is some(given) and not given.blame.is_empty() { given.blame } else { none },
-    files: row.entries,
+    files: row.entries.map(entry => ListedFile {
+      entry: Flat(entry),
+      advertisers: uploads.advertisers_with(entry.digest),
+    }),
     evidence: reports.filter(file => file.weight > 0).sorted_by(file => -file.weight),
   }
 }

@@ -49,14 +49,15 @@ fn Ad.covers(self, file: File) -> Bool {
 }
 
 // A condemned ad that covers some file, and how many advertisers had that file at the time.
-data Source { id: Text, advertisers: Int }
+data Source { id: Text, advertisers: Int, blames: Bool }
 
 fn Model.sources(self, file: File) -> List<Source> {
   var sources = List<Source>()
   for source in @ads {
     if source.covers(file) and source.judgment is :condemned(ad_count) {
       accounts = @ads[..ad_count].filter(ad => ad.files.has(file)).map(ad => ad.account)
-      sources.push(Source { id: source.id, advertisers: Set.of(accounts).size })
+      blames = source.blame.has(file)
+      sources.push(Source { id: source.id, advertisers: Set.of(accounts).size, blames })
     }
   }
 
@@ -108,21 +109,36 @@ data Evidence is Json {
   cleared_bundles: Int,
   condemned_advertisers: Int,
   condemned_bundles: Int,
+  blamed_bundles: Int,
   sources: List<Text>,
 }
 
-data Report is Json { status: Text, score: Int, blame: List<Text>?, evidence: List<Evidence> }
+data Listed is Json { digest: Text, advertisers: Int }
+
+data Report is Json {
+  status: Text,
+  score: Int,
+  blame: List<Text>?,
+  files: List<Listed>,
+  evidence: List<Evidence>,
+}
+
+fn Model.listed(self, file: File) -> Listed {
+  accounts = @ads.filter(ad => ad.files.has(file)).map(ad => ad.account)
+  Listed { digest: file.digest(), advertisers: Set.of(accounts).size }
+}
 
 fn Model.evidence(self, file: File) -> Evidence {
-  sources = @sources(file).sorted_by(source => source.advertisers)
+  sources = @sources(file).sorted_by(source => (not source.blames, source.advertisers))
   Evidence {
     digest: file.digest(),
     weight: @weight(file),
-    advertisers_when_condemned: sources.first()?.advertisers,
+    advertisers_when_condemned: sources.map(source => source.advertisers).min(),
     cleared_advertisers: @cleared_advertisers(file),
     cleared_bundles: @clearances(file),
     condemned_advertisers: @condemned_advertisers(file),
     condemned_bundles: sources.size,
+    blamed_bundles: sources.count(source => source.blames),
     sources: sources.first_items(10).map(source => source.id),
   }
 }
@@ -197,6 +213,7 @@ fn Model.expect_same_reports(self, reviewer: TestClient) {
     expect report.status == @status(ad) and report.score == @score(ad)
     blamed = File.all.filter(file => ad.blame.has(file)).map(file => file.digest()).sorted()
     expect report.blame == if blamed.is_empty() { none } else { some(blamed) }
+    expect report.files == ad.files.map(file => @listed(file))
 
     counted =
       on_files.filter(it => it.weight > 0 and ad.files.any(file => file.digest() == it.digest))
@@ -297,6 +314,13 @@ test "the evidence names ten sources, starting with the rarest and not the oldes
     [:upload(:ann, [:a; 3]), :spread(:a), :condemn(9), :upload(:bo, [:a; 3])],
     later + [:condemn(10)],
   )
+}
+
+test "the ten sources start with those that blame the file, and repeat none" with scenarios {
+  opening: List<Action> = [:upload(:ann, [:a; 3]), :spread(:a)]
+  condemned = List.filled_by(10, i => Action.condemn(u8(i)))
+  blamed = List.filled_by(11, i => Action.blame(u8(10 - i), [0, 0]))
+  expect_agreement(opening + condemned + [:upload(:bo, [:a; 3])], blamed)
 }
 
 test "a trusted file may be blamed, and blame ends with its condemnation" with scenarios {

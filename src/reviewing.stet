@@ -24,7 +24,7 @@ pub fn add_routes(edit router: http.Router<Text>) {
 }
 
 fn bundle_report(state: State, id: Str) -> BundleReport {
-  evidence.on_bundle(state.decisions, id, error.found(state.catalog.bundles.get(id)))
+  evidence.on_bundle(state.catalog, state.decisions, id, error.found(state.catalog.bundles.get(id)))
 }
 
 fn show_bundle(_: Staff<Text>, request: Request, id: Str) -> BundleReport {

@@ -241,6 +241,7 @@ test "a blamed file holds every copy, however common or cleared it is, unless it
     blame(rae, ids[0], ["script"])
     expect_scored(rae, ids[1..], 100, "held")
     expect in_evidence(rae, ids[1], "advertisers_when_condemned") == 32
+    expect in_evidence(rae, ids[1], "blamed_bundles") == 1
 
     for id in ids[1..4] { judge(rae, id, "cleared") }
     expect_scored(rae, ids[4..], 100, "held")
@@ -276,6 +277,7 @@ test "blame spares a bundle's other files, until the condemnation is repeated wi
     expect_scored(rae, [ann, cy, dee], 90, "held")
     report = rae.get("/review/bundles/{bo}")
     expect not report.body.contains(`"blame"`)
+    expect report.int_at("files.0.advertisers") == 2 and report.int_at("files.1.advertisers") == 3
   })
 }
 
@@ -289,7 +291,7 @@ test "another condemnation can give weight to a file that blame left out" {
 
     logo = rae.get("/review/files/{digest_of("logo")}")
     expect logo.int_at("advertisers_when_condemned") == 3
-    expect logo.int_at("condemned_advertisers") == 1
+    expect logo.int_at("condemned_advertisers") == 1 and logo.int_at("blamed_bundles") == 0
     expect logo.json_at("sources") == json.encode([cy])
   })
 }

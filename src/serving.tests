@@ -77,6 +77,18 @@ test "an advertiser is told of a hold, but not of the evidence" {
   })
 }
 
+test "advertisers and the public aren't shown blame, or how many advertisers have a file" {
+  with_server(() => {
+    (ann, bo) = (sign_up("ann"), sign_up("bo"))
+    (bad, honest) = (submit(ann, ["trick", "logo"]), submit(ann, ["logo"]))
+    (own, public) = (ann.get("/bundles/{bad}").body, anonymous().get("/ads/{honest}").body)
+    _ = submit(bo, ["trick", "logo"])
+    clients.blame(admin(), bad, ["trick"])
+    expect ann.get("/bundles/{bad}").body == own.replace("unreviewed", "condemned")
+    expect anonymous().get("/ads/{honest}").body == public
+  })
+}
+
 test "a banned ad can't free itself by returning under many accounts" {
   with_server(() => {
     judge(admin(), submit(sign_up("ann"), ["trick"]), "condemned")
