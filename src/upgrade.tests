@@ -1,22 +1,22 @@
 import runtime
 import server/scenarios { anonymous, kill, start }
-import ./clients { listed_ids, log_in, undo_verdict }
+import ./clients { blame, expect_scored, judge, listed_ids, log_in, undo_verdict }
 import ./main
 
 with scenarios
 
 // The last release without tallies wrote this. Twelve advertisers uploaded one script and were all
 // condemned, and then a thirteenth's copy was served with a score of 47.
-const old_journal: [u8] = embed "before-tallies.journal"
+const before_tallies: [u8] = embed "before-tallies.journal"
 const comeback = "066489aae204202ec329c05e576f2ab4"
 
 // The scene has to start the server.
-fn with_old_data(scene: fn()) {
+fn with_old_data(journal: [u8], scene: fn()) {
   scenarios.run(
     main.main,
     autostart: false,
     settings: ["ADMIN_NAME=rae", "ADMIN_PASSWORD=rae password"],
-    files: [("data/state.1", old_journal)],
+    files: [("data/state.1", journal)],
     scene,
   )
 }
@@ -36,7 +36,7 @@ fn expect_each_verdict_counted_once() {
 }
 
 test "saved verdicts are scored by today's rule, at the first start and at later ones" {
-  with_old_data(() => {
+  with_old_data(before_tallies, () => {
     start([])
     if each(false, true) {
       kill()
@@ -48,7 +48,7 @@ test "saved verdicts are scored by today's rule, at the first start and at later
 }
 
 test "with no memory for the upgrade, nothing is served until a start that has some" {
-  with_old_data(() => {
+  with_old_data(before_tallies, () => {
     runtime.simulate_memory_shortage(true)
     since = scenarios.checkpoint()
     start([])
@@ -62,9 +62,26 @@ test "with no memory for the upgrade, nothing is served until a start that has s
 }
 
 test "whatever fails during the upgrade, each verdict is counted once" {
-  with_old_data(() => {
+  with_old_data(before_tallies, () => {
     simulate(() => start([]))
     start([])  // `simulate` doesn't retry a scene's very first start.
     expect_each_verdict_counted_once()
+  })
+}
+
+// The last release without blame wrote this. Ann uploaded a logo, and Bo a script with that logo.
+// Bo's was condemned, and then Dee uploaded the logo too.
+const before_blame: [u8] = embed "before-blame.journal"
+
+test "a saved condemnation covers all its files, and keeps their counts through blame" {
+  with_old_data(before_blame, () => {
+    start([])
+    rae = log_in("rae")
+    [dee, bo, ann] = listed_ids(rae, "/review/bundles?") else panic("there are three bundles")
+    expect_scored(rae, [ann, dee], 90, "held")
+    blame(rae, bo, ["script"])
+    expect_scored(rae, [ann, dee], 0, "unreviewed")
+    judge(rae, bo, "condemned")
+    expect_scored(rae, [ann, dee], 90, "held")
   })
 }
