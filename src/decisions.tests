@@ -66,10 +66,12 @@ test "the fewest advertisers apply, however many digits or bytes the counts have
 type Account = Int where 0 <= it <= 3
 type Crowd = Int where 1 <= it <= 40
 
-// A number picks one of the bundles so far, counting back from the newest.
-type Step = upload(Account) | judge(u8, Ruling) | undo(u8)
+type File = script | logo
 
-// Bundles that all have the script, and the decisions on them.
+// A number picks one of the bundles so far, counting back from the newest.
+type Step = upload(Account) | judge(u8, Ruling) | blame(u8, File) | undo(u8)
+
+// Bundles that all have the script and a logo, and the decisions on them.
 data History {
   uploads: Catalog = Catalog(),
   decided: Decisions = Decisions(),
@@ -85,13 +87,23 @@ fn History.new(crowd: Crowd, steps: [Step]) -> History {
 }
 
 fn History.upload(edit self, account: Int) -> Text {
-  id = add_bundle(edit @uploads, "account {account}", ["script"])
+  id = add_bundle(edit @uploads, "account {account}", ["script", "logo"])
   @ids.insert(0, id)
   id
 }
 
 fn History.judge(edit self, id: Str, ruling: Ruling) {
   @decided.judge(reviewer_tx(), @uploads, id, ruling, "")
+}
+
+fn History.blame(edit self, id: Str, file: File) {
+  @decided.judge(reviewer_tx(), @uploads, id, :condemned, "", [bundle.digest_of(file.name)])
+}
+
+fn History.pick(self, number: u8) -> Text { @ids[number % @ids.size] }
+
+fn History.blames(self, id: Str, file: File) -> Bool {
+  @decided.verdicts.get(id) is some(verdict) and verdict.blame.has(bundle.digest_of(file.name))
 }
 
 fn History.add_cleared(edit self, account: Int) {
@@ -102,15 +114,16 @@ fn History.add_cleared(edit self, account: Int) {
 fn History.apply(edit self, step: Step) {
   match step {
     :upload(account) => _ = @upload(account)
-    :judge(number, ruling) => @judge(@ids[number % @ids.size], ruling)
-    :undo(number) => @decided.reverse_verdict(reviewer_tx(), @uploads, @ids[number % @ids.size])
+    :judge(number, ruling) => @judge(@pick(number), ruling)
+    :blame(number, file) => @blame(@pick(number), file)
+    :undo(number) => @decided.reverse_verdict(reviewer_tx(), @uploads, @pick(number))
   }
 }
 
 fn History.weight(self) -> Int { weights.weight(@decided.facts_about(script)) }
 
 fn History.advertisers_ruled(self, ruling: Ruling) -> Int {
-  ids = @ids.filter(id => @decided.ruling_on(id) == ruling)
+  ids = @ids.filter(id => @decided.ruling_on(id) == ruling and not @blames(id, :logo))
   Set.of(ids.filter_map(id => @uploads.bundles.get(id)?.advertiser)).size
 }
 
@@ -152,11 +165,33 @@ test "condemning never lowers a weight, and clearing never raises one" (
 ) {
   var history = History(crowd, [])
   for step in steps {
+    // The exception is a standing condemnation that stops blaming the script, or covering it.
+    changes_blame = match step {
+      :judge(number, _) => history.blames(history.pick(number), :script)
+      :blame(number, :logo) => history.decided.ruling_on(history.pick(number)) is some(:condemned)
+      else => false
+    }
+
     earlier = history.weight()
     history.apply(step)
-    if step is :judge(_, :condemned) { expect history.weight() >= earlier }
+    if step is :judge(_, :condemned) | :blame(_, _) and not changes_blame {
+      expect history.weight() >= earlier
+    }
+
     if step is :judge(_, :cleared) { expect history.weight() <= earlier }
   }
+}
+
+test "blaming the logo leaves the script as if that bundle had no verdict" (
+  crowd: Crowd,
+  steps: List<Step>,
+  number: u8,
+) {
+  var history = History(crowd, steps)
+  history.apply(:blame(number, :logo))
+  facts = history.decided.facts_about(script)
+  history.apply(:undo(number))
+  expect history.decided.facts_about(script) == facts
 }
 
 // Whether the rules let someone with `role` make this edit, which is given the id of Ann's

@@ -196,3 +196,19 @@ test "serving an ad doesn't visit the judged bundles that share its file" {
     for _ in 0..1_000 { expect find_served(state, id).advertiser == "ann" }
   })
 }
+
+test "refusing an ad doesn't visit the verdicts that blame its file" {
+  var state = State {}
+  blame: List<bundle.Digest> = [bundle.digest_of("trick")]
+  for i in 0..4_000 {
+    id = fixtures.add_bundle(edit state.catalog, "account {i}", ["trick"])
+    state.decisions.judge(fixtures.reviewer_tx(), state.catalog, id, :condemned, "", blame)
+  }
+
+  id = fixtures.add_bundle(edit state.catalog, "ann", ["trick"])
+  tasks.isolated(limits: tasks.Limits { cpu: :total(250ms) }, () => {
+    for _ in 0..1_000 {
+      expect find_served(state, id) fails error.Error { status: 404, .. }
+    }
+  })
+}
