@@ -53,6 +53,10 @@ pub fn blame(reviewer: TestClient, id: Str, contents: [Text]) {
   expect reply.text_at("status") == "condemned"
 }
 
+pub fn ask_preview(reviewer: TestClient, id: Str, body: Str) -> Reply {
+  reviewer.post("/review/bundles/{id}/preview", body)
+}
+
 pub fn undo_verdict(reviewer: TestClient, id: Str) {
   expect reviewer.delete("/review/bundles/{id}/verdict").status() == 200
 }

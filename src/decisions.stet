@@ -256,13 +256,13 @@ fn find_to_judge(reviewer: Str, uploads: Catalog, id: Str) -> Bundle {
   judged
 }
 
-spec fn may_blame(ruling: Ruling, judged: Bundle, blame: List<Digest>?) -> Bool {
+spec fn may_blame(ruling: Ruling?, judged: Bundle, blame: List<Digest>?) -> Bool {
   digests = blame else return true
-  ruling is :condemned and digests.size > 0 and every digest in digests { judged.has(digest) }
+  ruling is some(:condemned) and digests.size > 0 and every digest in digests { judged.has(digest) }
 }
 
 // Returns the blame as it's saved.
-fn check_blame(ruling: Ruling, judged: Bundle, blame: List<Digest>?) -> List<Digest> {
+fn check_blame(ruling: Ruling?, judged: Bundle, blame: List<Digest>?) -> List<Digest> {
   claim succeeds == may_blame(ruling, judged, blame)
   claim if succeeds {
     every digest: Digest {
@@ -271,7 +271,7 @@ fn check_blame(ruling: Ruling, judged: Bundle, blame: List<Digest>?) -> List<Dig
   }
 
   digests = blame else return []
-  if ruling is not :condemned {
+  if ruling is not some(:condemned) {
     fail error.bad_request("only a condemnation may have `blame`")
   }
 
@@ -325,8 +325,21 @@ pub fn Decisions.judge(
     }
   }
 
-  judged = find_to_judge(tx.user_id, uploads, id)
-  blamed = check_blame(ruling, judged, blame)
+  @set_verdict(id, @next_verdict(sign_off(tx, reason), uploads, id, ruling, blame))
+}
+
+// The verdict that the bundle would have after this ruling, or after a reversal if that's none.
+fn Decisions.next_verdict(
+  self,
+  signoff: Signoff,
+  uploads: Catalog,
+  id: Str,
+  proposed: Ruling?,
+  blame: List<Digest>?,
+) -> Verdict? {
+  judged = find_to_judge(signoff.reviewer, uploads, id)
+  blamed = check_blame(proposed, judged, blame)
+  ruling = try proposed
 
   // Repeating a ruling keeps its counts, or it would release the copies that have come since.
   files = if @verdicts.get(id) is some(earlier) and earlier.ruling == ruling {
@@ -336,8 +349,7 @@ pub fn Decisions.judge(
       .map(digest => JudgedFile { digest, advertisers: uploads.advertisers_with(digest) })
   }
 
-  signoff = sign_off(tx, reason)
-  @set_verdict(id, Verdict { ruling, signoff, files, advertiser: judged.advertiser, blame: blamed })
+  Verdict { ruling, signoff, files, advertiser: judged.advertiser, blame: blamed }
 }
 
 pub fn Decisions.reverse_verdict(edit self, tx: Tx, uploads: Catalog, id: Str) {
@@ -347,6 +359,21 @@ pub fn Decisions.reverse_verdict(edit self, tx: Tx, uploads: Catalog, id: Str) {
 
   _ = find_to_judge(tx.user_id, uploads, id)
   @set_verdict(id, none)
+}
+
+// Returns the decisions as `judge` would leave them, or with no ruling as `reverse_verdict` would.
+// The copy shares the tables' rows, so it's cheap.
+pub fn Decisions.supposing(
+  self,
+  signoff: Signoff,
+  uploads: Catalog,
+  id: Str,
+  ruling: Ruling?,
+  blame: List<Digest>?,
+) -> Decisions {
+  var supposed = copy self
+  supposed.set_verdict(id, @next_verdict(signoff, uploads, id, ruling, blame))
+  supposed
 }
 
 pub fn Decisions.untallied_ids(self) -> List<Text> {

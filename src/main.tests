@@ -18,6 +18,7 @@ fn set_up_customer(name: Str) -> Customer {
   _ = owner.get("/bundles/{id}/files/{name}.js")
   _ = owner.get("/ads/{id}/files/{name}.js")
   _ = admin().put("/review/trusted/{bundle.digest_of(name)}", `{}`)
+  _ = clients.ask_preview(admin(), id, clients.blaming(["script of {name}"]))
   former = anonymous().post("/join", "name=former_{name}&password=former+password", :form)
   _ = admin().put("/reviewers/{former.text_at("id")}", "")
   _ = admin().delete("/reviewers/{former.text_at("id")}")

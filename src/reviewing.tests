@@ -301,16 +301,19 @@ test "blame has to be a condemnation's, and name some of the bundle's own files"
     (id, rae) = (submit(sign_up("bo"), ["script"]), admin())
     blame(rae, id, ["script"])
     report = rae.get("/review/bundles/{id}").body
+    expect rae.put("/review/bundles/{id}/verdict", `{"ruling":"reversed"}`).status() == 400
     bodies: List<Text> = [
       blaming([]),
       `{"ruling":"condemned","blame":["zz"]}`,
       blaming(["script", "logo"]),
       blaming(["script"]).replace("condemned", "cleared"),
       `{"ruling":"cleared","blame":[]}`,
+      blaming(["script"]).replace("condemned", "reversed"),
     ]
 
     for body in bodies {
       expect rae.put("/review/bundles/{id}/verdict", body).status() == 400
+      expect clients.ask_preview(rae, id, body).status() == 400
       expect rae.get("/review/bundles/{id}").body == report
     }
   })

@@ -158,6 +158,8 @@ test "a reviewer can log in and change any decision when the disk or the memory 
     (original, related) = (submit(ann, ["trick"]), submit(ann, ["trick", "picture"]))
     use_up(resource, ann)
     (rae, trust_path) = (admin(), "/review/trusted/{bundle.digest_of("trick")}")
+    preview = clients.ask_preview(rae, original, `{"ruling":"condemned"}`)
+    expect preview.int_at("would_hold.count") == 1
     judge(rae, original, "condemned")
     expect rae.put(trust_path, `{}`).status() == 200 and is_served(related)
     expect rae.delete(trust_path).status() == 200 and not is_served(related)

@@ -1,5 +1,6 @@
 // Follows files to the bundles that have them, so that the queue needn't score each bundle in turn.
 import ./bundle { Bundle, Digest }
+import ./decisions { Decisions }
 import ./quarantine { file_weight }
 import ./state { State }
 
@@ -93,6 +94,17 @@ pub fn related_ids(state: State, source: Bundle) -> Set<Text> {
   }
 
   related
+}
+
+// Returns the ids of the bundles that share a file with this one whose weight would change.
+pub fn reweighed_ids(state: State, supposed: Decisions, source: Bundle) -> Set<Text> {
+  var ids = Set<Text>()
+  for digest in source.digests() {
+    if quarantine.weigh(state.decisions, digest) == quarantine.weigh(supposed, digest) { continue }
+    ids.extend(state.catalog.bundles.all_with_key(it => it.file, digest).keys())
+  }
+
+  ids
 }
 
 // The files that two lists share add up the same, whichever list is walked.

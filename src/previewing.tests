@@ -1,0 +1,90 @@
+import server/scenarios { Reply, anonymous }
+import ./clients {
+  admin, ask_preview, blame, blaming, expect_scored, judge, sign_up, submit, submit_copies,
+  undo_verdict, with_server,
+}
+
+with scenarios
+
+const nobody = `{"count":0,"advertisers":0,"bundles":[]}`
+
+// Expects the preview's `would_hold` or `would_release` to be just these bundles.
+fn expect_listed(reply: Reply, list: Str, ids: [Text], advertisers: Int, score: Int) {
+  listed = json.decode<Affected>(reply.json_at(list))
+  expect listed.count == ids.size and listed.advertisers == advertisers
+  expect listed.bundles.map(it => it.id) == ids
+
+  status: Status = if list == "would_hold" { :held } else { :unreviewed }
+  expect listed.bundles.all(it => it.score == score and it.status == status)
+}
+
+test "a preview shows what a reversal releases" {
+  with_server(() => {
+    (ids, rae) = (submit_copies(12), admin())
+    judge(rae, ids[0], "condemned")
+    last = submit(sign_up("ann"), ["script"])
+    blame(rae, last, ["script"])
+    expect_scored(rae, ids[1..], 100, "held")
+
+    script = rae.get("/review/files/{bundle.digest_of("script")}")
+    expect script.int_at("advertisers_when_condemned") == 12
+    expect script.int_at("condemned_bundles") == 2 and script.int_at("blamed_bundles") == 1
+    expect script.text_at("sources.0") == last
+
+    reply = ask_preview(rae, last, `{"ruling":"reversed"}`)
+    expect reply.text_at("status") == "unreviewed" and reply.json_at("would_hold") == nobody
+    expect_listed(reply, "would_release", ids[1..], advertisers: 11, score: 47)
+    undo_verdict(rae, last)
+    expect_scored(rae, ids[1..] + [last], 47, "unreviewed")
+  })
+}
+
+test "a preview shows whom each choice of blame would hold, and changes nothing" {
+  with_server(() => {
+    (ann, rae) = (sign_up("ann"), admin())
+    logos = List.filled_by(3, i => clients.upload(ann, "ad {i}", [("a.png", "logo")]).text_at("id"))
+    (bo, cy) = (submit(sign_up("bo"), ["script", "logo"]), submit(sign_up("cy"), ["script"]))
+
+    whole = ask_preview(rae, bo, `{"ruling":"condemned"}`)
+    expect whole.text_at("status") == "condemned" and whole.json_at("would_release") == nobody
+    expect_listed(whole, "would_hold", logos + [cy], advertisers: 2, score: 90)
+    narrow = ask_preview(rae, bo, blaming(["script"]))
+    expect_listed(narrow, "would_hold", [cy], advertisers: 1, score: 100)
+    expect_scored(rae, logos + [bo, cy], 0, "unreviewed")
+
+    blame(rae, bo, ["script"])
+    moved = ask_preview(rae, bo, blaming(["logo"]))
+    expect_listed(moved, "would_hold", logos, advertisers: 1, score: 100)
+    expect_listed(moved, "would_release", [cy], advertisers: 1, score: 0)
+  })
+}
+
+test "a preview lists the oldest 200 bundles, and counts them all" {
+  with_server(() => {
+    ann = sign_up("ann")
+    ids = List.filled_by(204, i => clients.upload(ann, "{i}", [("a.js", "script")]).text_at("id"))
+    _ = submit(sign_up("cy"), ["script"])
+    reply = ask_preview(admin(), submit(sign_up("bo"), ["script"]), blaming(["script"]))
+    held = json.decode<Preview>(reply.body).would_hold
+    expect held.count == 205 and held.advertisers == 2
+    expect held.bundles.map(it => it.id) == ids[..200]
+  })
+}
+
+test "a preview is refused to whoever couldn't make that decision" {
+  body = each(`{"ruling":"cleared"}`, `{"ruling":"reversed"}`, `{"ruling":"condemned","blame":[]}`)
+  with_server(() => {
+    (bo, rae) = (sign_up("bo"), admin())
+    (id, own) = (submit(bo, ["script"]), submit(rae, ["script"]))
+    for (client, target, status) in [
+      (anonymous(), id, 401),
+      (bo, id, 403),
+      (rae, own, 403),
+      (rae, "nothing", 404),
+    ] {
+      path = "/review/bundles/{target}/verdict"
+      real = if body.contains("reversed") { client.delete(path) } else { client.put(path, body) }
+      expect real.status() == status and ask_preview(client, target, body).status() == status
+    }
+  })
+}
