@@ -1,3 +1,4 @@
+import tasks
 import server/scenarios { Reply, anonymous }
 import ./clients {
   admin, ask_preview, blame, blaming, expect_scored, judge, sign_up, submit, submit_copies,
@@ -86,5 +87,24 @@ test "a preview is refused to whoever couldn't make that decision" {
       real = if body.contains("reversed") { client.delete(path) } else { client.put(path, body) }
       expect real.status() == status and ask_preview(client, target, body).status() == status
     }
+  })
+}
+
+test "a preview that races a verdict sees all of it or none" {
+  with_server(() => {
+    (ann, rae) = (sign_up("ann"), admin())
+    (script, logo) = (submit(ann, ["script"]), submit(ann, ["logo"]))
+    both = submit(ann, ["script", "logo"])
+    replies = simulate(only: [], () => tasks.map_index(2, i => {
+      if i == 0 { return ask_preview(rae, both, blaming(["logo"])) }
+      rae.put("/review/bundles/{both}/verdict", blaming(["script"]))
+    }))
+
+    expect_listed(replies[0], "would_hold", [logo], advertisers: 1, score: 100)
+    if replies[0].json_at("would_release") != nobody {
+      expect_listed(replies[0], "would_release", [script], advertisers: 1, score: 0)
+    }
+
+    expect clients.statuses(rae, [script, logo]) == ["held", "unreviewed"]
   })
 }

@@ -202,6 +202,52 @@ fn Model.act(edit self, action: Action, people: [TestClient], reviewer: TestClie
   }
 }
 
+data Moved is Json { id: Text, status: Text, score: Int }
+data Affected is Json { count: Int, advertisers: Int, bundles: List<Moved> }
+data Preview is Json { status: Text, would_hold: Affected, would_release: Affected }
+
+// The ads besides `judged` that had the status `was` in the earlier model, and now have another.
+fn Model.moved_from(self, was: Str, earlier: Model, judged: Ad) -> Affected {
+  ids = ids_where(earlier.ads, ad => ad.id != judged.id and earlier.status(ad) == was)
+  moved = @ads.filter(ad => ids.has(ad.id) and @status(ad) != was)
+  Affected {
+    count: moved.size,
+    advertisers: Set.of(moved.map(ad => ad.account)).size,
+    bundles: moved.map(ad => Moved { id: ad.id, status: @status(ad), score: @score(ad) }),
+  }
+}
+
+// If the action is a verdict or a reversal, returns its ad's number and the body of its preview.
+fn Model.proposal(self, action: Action) -> (u8, Text)? {
+  match action {
+    :condemn(number) => (number, `{"ruling":"condemned"}`)
+    :blame(number, picks) => {
+      files = @ads[number % @ads.size].files
+      (number, clients.blaming(picks.map(pick => copy files[pick % files.size].name)))
+    }
+    :clear(number) => (number, `{"ruling":"cleared"}`)
+    :undo(number) => (number, `{"ruling":"reversed"}`)
+    else => none
+  }
+}
+
+// Takes the action, and expects its preview to have foretold it and to have changed nothing.
+fn Model.preview_and_act(edit self, action: Action, people: [TestClient], reviewer: TestClient) {
+  (number, body) = @proposal(action) else return @act(action, people, reviewer)
+  at = number % @ads.size
+  listed = reviewer.get("/review/bundles?limit=200").body
+  reply = clients.ask_preview(reviewer, @ads[at].id, body)
+  expect reviewer.get("/review/bundles?limit=200").body == listed
+
+  earlier = copy self
+  @act(action, people, reviewer)
+  expect json.decode<Preview>(reply.body) == Preview {
+    status: @status(@ads[at]),
+    would_hold: @moved_from("unreviewed", earlier, @ads[at]),
+    would_release: @moved_from("held", earlier, @ads[at]),
+  }
+}
+
 fn Model.expect_same_reports(self, reviewer: TestClient) {
   on_files = File.all.map(file => @evidence(file))
   for expected in on_files {
@@ -262,7 +308,7 @@ fn expect_agreement(opening: [Action], actions: [Action]) {
     var model = Model {}
     for action in opening { model.act(action, people, reviewer) }
     for action in actions {
-      model.act(action, people, reviewer)
+      model.preview_and_act(action, people, reviewer)
       model.expect_same_reports(reviewer)
       model.expect_same_lists(reviewer)
     }
@@ -326,4 +372,8 @@ test "the ten sources start with those that blame the file, and repeat none" wit
 test "a trusted file may be blamed, and blame ends with its condemnation" with scenarios {
   lift = each(Action.undo(2), Action.clear(2), Action.condemn(2), Action.blame(2, [2, 2]))
   expect_agreement(shared_file, [:trust(:a), :blame(2, [0, 2]), :distrust(:a), :lose_power, lift])
+}
+
+test "a clearance can release other bundles, and ending it can hold them" with scenarios {
+  expect_agreement(shared_file, [:clear(2), each(Action.undo(2), Action.blame(2, [2, 2]))])
 }
