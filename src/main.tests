@@ -19,6 +19,8 @@ fn set_up_customer(name: Str) -> Customer {
   _ = owner.get("/ads/{id}/files/{name}.js")
   _ = admin().put("/review/trusted/{bundle.digest_of(name)}", `{}`)
   _ = clients.ask_preview(admin(), id, clients.blaming(["script of {name}"]))
+  _ = clients.ask_preview(admin(), id, `{"ruling":"cleared"}`)
+  _ = clients.ask_preview(admin(), id, `{"ruling":"reversed"}`)
   former = anonymous().post("/join", "name=former_{name}&password=former+password", :form)
   _ = admin().put("/reviewers/{former.text_at("id")}", "")
   _ = admin().delete("/reviewers/{former.text_at("id")}")
