@@ -1,6 +1,5 @@
 // The route by which a reviewer sees what a verdict or a reversal would do. It makes that decision
 // in a copy of the standing ones, and compares the two.
-import error
 import json { Json }
 import server/http { Request, Staff }
 import server/verbs { Verbs }
@@ -16,7 +15,10 @@ const max_bundles_shown = 200
 pub fn add_routes(edit router: http.Router<Text>) {
   claim before http.Router.adds(_, route, _) { route.entry is :staff }
 
-  router.read("POST /review/bundles/:id/preview", preview)
+  // A large preview takes more than a request's CPU time, and a busy server would cut it short.
+  router.with(http.Options { slow: :finish }, group => {
+    group.read("POST /review/bundles/:id/preview", preview)
+  })
 }
 
 type ProposedRuling = condemned | cleared | reversed
@@ -38,47 +40,39 @@ fn preview(caller: Staff<Text>, request: Request, id: Str, given: Proposal) -> P
   signoff = Signoff { reviewer: caller.id, at: Clock.now(), reason: given.reason }
   ruling = ruling_after(given.ruling)
   database.read(request, state => {
-    compare(state, state.decisions.supposing(signoff, state.catalog, id, ruling, given.blame), id)
+    decided = state.decisions.supposing(signoff, state.catalog, id, ruling, given.blame)
+    compare(state, State { catalog: copy state.catalog, decisions: decided }, id)
   })
 }
 
-// `supposed` differs from the standing decisions only in this bundle's verdict.
-fn compare(state: State, supposed: Decisions, id: Str) -> Preview {
-  judged = error.found(state.catalog.bundles.get(id))
-  others = tracing.reweighed_ids(state, supposed, judged).keys().filter(other => other != id)
-  moves = find_moves(state, supposed, others)
+// The two states differ only in this bundle's verdict.
+fn compare(now: State, supposed: State, id: Str) -> Preview {
+  (held, released) = find_moves(now, supposed, id)
   Preview {
-    status: quarantine.status(supposed, id, judged),
-    would_hold: describe(state, supposed, moves.held),
-    would_release: describe(state, supposed, moves.released),
+    status: quarantine.status(supposed.decisions, id, stored_bundle(supposed, id)),
+    would_hold: describe(supposed, held),
+    would_release: describe(supposed, released),
   }
+}
+
+// Returns the other bundles that would be held, and those that would be released.
+fn find_moves(now: State, supposed: State, judged_id: Str) -> (Set<Text>, Set<Text>) {
+  var held_now = tracing.held_ids(now), held_then = tracing.held_ids(supposed)
+  _ = held_now.swap_remove(judged_id)
+  _ = held_then.swap_remove(judged_id)
+  (held_then.difference(held_now), held_now.difference(held_then))
 }
 
 fn stored_bundle(state: State, id: Str) -> Bundle {
-  state.catalog.bundles.get(id) else panic("a traced bundle is stored")
+  state.catalog.bundles.get(id) else panic("a judged or held bundle is stored")
 }
 
-data Moves { held: List<Text> = [], released: List<Text> = [] }
-
-fn find_moves(state: State, supposed: Decisions, ids: [Text]) -> Moves {
-  var moves = Moves {}
-  for id in ids {
-    row = stored_bundle(state, id)
-    now = quarantine.status(state.decisions, id, row)
-    later = quarantine.status(supposed, id, row)
-    if now.is_served and later is :held { moves.held.push(id) }
-    if now is :held and later.is_served { moves.released.push(id) }
-  }
-
-  moves
-}
-
-fn describe(state: State, supposed: Decisions, ids: [Text]) -> Affected {
-  oldest_first = ids.sorted()
+fn describe(supposed: State, ids: Set<Text>) -> Affected {
+  oldest_first = ids.keys().sorted()
   Affected {
     count: ids.size,
-    advertisers: Set.of(ids.map(id => stored_bundle(state, id).advertiser)).size,
+    advertisers: Set.of(oldest_first.map(id => stored_bundle(supposed, id).advertiser)).size,
     bundles: oldest_first.first_items(max_bundles_shown)
-      .map(id => evidence.summary(supposed, id, stored_bundle(state, id))),
+      .map(id => evidence.summary(supposed.decisions, id, stored_bundle(supposed, id))),
   }
 }

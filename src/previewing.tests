@@ -4,6 +4,7 @@ import ./clients {
   admin, ask_preview, blame, blaming, expect_scored, judge, sign_up, submit, submit_copies,
   undo_verdict, with_server,
 }
+import ./fixtures { add_bundle }
 
 with scenarios
 
@@ -107,4 +108,23 @@ test "a preview that races a verdict sees all of it or none" {
 
     expect clients.statuses(rae, [script, logo]) == ["held", "unreviewed"]
   })
+}
+
+test "a preview answers when 10,000 bundles share a file with this one" {
+  set_time_limit(2m)
+  var now = State {}
+  for i in 0..10_000 {
+    _ = add_bundle(edit now.catalog, "account {i % 50}", ["script", "{i}"])
+  }
+
+  id = add_bundle(edit now.catalog, "bo", ["script"])
+  signoff = Signoff { reviewer: "rae", at: Moment.epoch(), reason: "" }
+
+  held = tasks.isolated(limits: tasks.Limits { cpu: :total(1s) }, () => {
+    blamed: List<Digest> = [bundle.digest_of("script")]
+    decided = now.decisions.supposing(signoff, now.catalog, id, :condemned, blamed)
+    compare(now, State { catalog: copy now.catalog, decisions: decided }, id).would_hold
+  })
+
+  expect held.count == 10_000 and held.advertisers == 50 and held.bundles.size == 200
 }

@@ -1,8 +1,8 @@
 // Follows files to the bundles that have them, so that the queue needn't score each bundle in turn.
 import ./bundle { Bundle, Digest }
-import ./decisions { Decisions }
 import ./quarantine { file_weight }
 import ./state { State }
+import ./weights { hold_threshold }
 
 spec fn has_file(state: State, id: Str, digest: Digest) -> Bool {
   state.catalog.bundles.row(id) is some(row) and row.has(digest)
@@ -72,6 +72,20 @@ pub fn all_scores(state: State) -> Map<Text, Size> {
   scores
 }
 
+pub fn held_ids(state: State) -> Set<Text> {
+  claim every id in result { state.catalog.bundles.row(id) is not none }
+  claim every id: Text {
+    if state.catalog.bundles.row(id) is some(row)
+        and quarantine.status(state.decisions, id, row) returns status {
+      result.has(id) == (status is :held)
+    }
+  }
+
+  var scores = all_scores(state)
+  scores.retain((id, score) => score >= hold_threshold and not state.decisions.verdicts.has(id))
+  Set.of(scores.keys())
+}
+
 // Returns the ids of the bundles that share a file of any weight with this one.
 pub fn related_ids(state: State, source: Bundle) -> Set<Text> {
   claim every id: Text {
@@ -94,17 +108,6 @@ pub fn related_ids(state: State, source: Bundle) -> Set<Text> {
   }
 
   related
-}
-
-// Returns the ids of the bundles that share a file with this one whose weight would change.
-pub fn reweighed_ids(state: State, supposed: Decisions, source: Bundle) -> Set<Text> {
-  var ids = Set<Text>()
-  for digest in source.digests() {
-    if quarantine.weigh(state.decisions, digest) == quarantine.weigh(supposed, digest) { continue }
-    ids.extend(state.catalog.bundles.all_with_key(it => it.file, digest).keys())
-  }
-
-  ids
 }
 
 // The files that two lists share add up the same, whichever list is walked.

@@ -1,8 +1,10 @@
 // Runs the built server with real sockets and files, on the largest bundle that it accepts.
+import codec
 import exec
 import json { Json }
 import multipart
 import settings
+import sha256
 import unix
 import web
 
@@ -11,6 +13,7 @@ data Session is Json { token: Text }
 data Bundle is Json { id: Text, status: Text }
 data Suspect is Json { id: Text, score: Int }
 data Queue is Json { bundles: List<Suspect> }
+data Preview is Json { would_release: Queue }
 
 const file_count = 200
 const file_size = 51_900  // With the form's headers, that's just under 10 MiB in all.
@@ -72,6 +75,15 @@ fn main() {
   server = start()
   queue = reviewer.get_json<Queue>("/review/queue").bundles
   if queue != [Suspect { id: comeback.id, score: 100 * file_count }] { panic("the hold is lost") }
+
+  digests = List.filled_by(file_count, number => codec.hex(sha256.sha256(content_of(number))))
+  blaming = json.object().put("ruling", "condemned").put("blame", digests).finish()
+  _ = reviewer.request(verdict, web.Request { method: "PUT", body: :json(blaming) })
+  preview =
+    reviewer.post_json<Preview>("/review/bundles/{original.id}/preview", `{"ruling":"reversed"}`)
+  if preview.would_release.bundles != [Suspect { id: comeback.id, score: 0 }] {
+    panic("the preview doesn't release the copy")
+  }
 
   _ = reviewer.request(verdict, web.Request { method: "DELETE" })
   for number in 0..file_count {
