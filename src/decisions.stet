@@ -116,7 +116,12 @@ pub VerdictIndexes is store.Indexes<Text, Verdict> {
     }
 
     @ruling.add(verdict.ruling.name)
-    for file in verdict.files {
+    for at, file in verdict.files {
+      invariant every digest: Digest {
+        is_done = any done in verdict.files[..at] { done.digest == digest }
+        @blamed.has(digest) == ((old @blamed).has(digest) or (is_done and verdict.blames(digest)))
+      }
+
       match verdict.ruling {
         :condemned => if not verdict.leaves_out(file.digest) {
           @condemned.add(file.digest)

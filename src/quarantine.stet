@@ -36,6 +36,7 @@ pub spec fn file_weight(decided: Decisions, digest: Digest) -> Int {
 
 pub fn weigh(decided: Decisions, digest: Digest) -> Weight {
   claim result == file_weight(decided, digest)
+  claim if decided.blames(digest) and decided.trusted.row(digest) is none { result == 100 }
 
   weight(decided.facts_about(digest))
 }
@@ -62,6 +63,13 @@ pub fn status(decided: Decisions, id: Str, scored: Bundle) -> Status {
     any entry in scored.entries { may_count(decided, entry.digest) }
   }
 
+  // One blamed file is enough, however many advertisers have it and whatever is cleared.
+  claim every entry in scored.entries {
+    if decided.blames(entry.digest) and decided.trusted.row(entry.digest) is none {
+      result is :held or decided.verdicts.row(id) is not none
+    }
+  }
+
   claim (result is :held) == (decided.verdicts.row(id) is none and score(decided, scored) >= 50)
   claim (result is :condemned) == (decided.verdicts.row(id)?.ruling is some(:condemned))
   claim (result is :cleared) == (decided.verdicts.row(id)?.ruling is some(:cleared))
@@ -73,6 +81,7 @@ pub fn status(decided: Decisions, id: Str, scored: Bundle) -> Status {
   }
 }
 
+// If that condemnation has blame, the held bundle has one of the blamed files.
 // `State.is_valid` includes what this requires, so it's true of every state that's saved.
 pub proof fn a_hold_comes_from_a_condemned_bundle(
   uploads: Catalog,
@@ -84,9 +93,12 @@ pub proof fn a_hold_comes_from_a_condemned_bundle(
   claim if status(decided, id, held) is :held {
     any source_id: Text {
       uploads.bundles.row(source_id) is some(source)
-        and decided.verdicts.row(source_id)?.ruling is some(:condemned)
+        and decided.verdicts.row(source_id) is some(verdict)
+        and verdict.ruling is :condemned
         and any entry in held.entries {
-          source.has(entry.digest) and decided.trusted.row(entry.digest) is none
+          source.has(entry.digest)
+            and decided.trusted.row(entry.digest) is none
+            and (verdict.blame.is_empty() or verdict.blame.has(entry.digest))
         }
     }
   }
