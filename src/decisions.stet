@@ -376,9 +376,35 @@ pub fn Decisions.supposing(
   ruling: Ruling?,
   blame: List<Digest>?,
 ) -> Decisions {
+  claim succeeds
+    == (may_judge(signoff.reviewer, uploads, id)
+      and uploads.bundles.row(id) is some(row)
+      and may_blame(ruling, row, blame))
+
   var supposed = copy self
   supposed.set_verdict(id, @next_verdict(signoff, uploads, id, ruling, blame))
   supposed
+}
+
+// Nothing calls this. It proves that a preview starts from just what the real decision would leave.
+pub fn supposing_matches_deciding(
+  edit decided: Decisions,
+  tx: Tx,
+  uploads: Catalog,
+  id: Str,
+  ruling: Ruling?,
+  reason: Reason,
+  blame: List<Digest>?,
+) -> ProofOnly<Bool> {
+  claim if succeeds { result }
+
+  supposed = decided.supposing(sign_off(tx, reason), uploads, id, ruling, blame)
+  match ruling {
+    some(given) => decided.judge(tx, uploads, id, given, reason, blame)
+    none => decided.reverse_verdict(tx, uploads, id)
+  }
+
+  proof_only(identical(supposed, decided))
 }
 
 pub fn Decisions.untallied_ids(self) -> List<Text> {

@@ -45,8 +45,14 @@ fn preview(caller: Staff<Text>, request: Request, id: Str, given: Proposal) -> P
   })
 }
 
-// The two states differ only in this bundle's verdict.
+spec fn differ_by_one_verdict(now: State, supposed: State, id: Str) -> Bool {
+  identical(supposed.catalog, now.catalog)
+    and supposed.decisions.verdicts.differs_only_at(now.decisions.verdicts, id)
+}
+
 fn compare(now: State, supposed: State, id: Str) -> Preview {
+  proved require differ_by_one_verdict(now, supposed, id)
+
   (held, released) = find_moves(now, supposed, id)
   Preview {
     status: quarantine.status(supposed.decisions, id, stored_bundle(supposed, id)),
@@ -57,6 +63,18 @@ fn compare(now: State, supposed: State, id: Str) -> Preview {
 
 // Returns the other bundles that would be held, and those that would be released.
 fn find_moves(now: State, supposed: State, judged_id: Str) -> (Set<Text>, Set<Text>) {
+  proved require differ_by_one_verdict(now, supposed, judged_id)
+  claim every id in result.0 { supposed.catalog.bundles.row(id) is not none }
+  claim every id in result.1 { now.catalog.bundles.row(id) is not none }
+  claim every id: Text {
+    if now.catalog.bundles.row(id) is some(row)
+        and quarantine.status(now.decisions, id, row) returns before
+        and quarantine.status(supposed.decisions, id, row) returns after {
+      result.0.has(id) == (id != judged_id and before.is_served and after is :held)
+        and result.1.has(id) == (id != judged_id and before is :held and after.is_served)
+    }
+  }
+
   var held_now = tracing.held_ids(now), held_then = tracing.held_ids(supposed)
   _ = held_now.swap_remove(judged_id)
   _ = held_then.swap_remove(judged_id)
