@@ -116,16 +116,7 @@ proof fn sum_of_shared(a: [Digest], b: [Digest], f: fn(Digest) -> Int) {
   claim a.sum(digest => if b.has(digest) { f(digest) } else { 0 })
     == b.sum(digest => if a.has(digest) { f(digest) } else { 0 })
 
-  if a.last() is some(last) {
-    sum_of_shared(a[..a.size - 1], b, f)
-    sum_of_one(b, last, f)
-  }
-}
-
-proof fn sum_of_one(files: [Digest], one: Digest, f: fn(Digest) -> Int) {
-  require files.all_distinct(digest => digest)
-  claim files.sum(digest => if digest == one { f(digest) } else { 0 })
-    == if files.has(one) { f(one) } else { 0 }
+  if a.last() is some(last) { sum_of_shared(a[..a.size - 1], b, f) }
 }
 
 // Only condemned files have any weight, so starting from them misses nothing.
