@@ -27,34 +27,48 @@ settings create the first reviewer, who can appoint others. In another shell:
     curl $url/review/queue --oauth2-bearer $chief
     curl $url/review/bundles/$copy --oauth2-bearer $chief
 
-    # Reversing the verdict releases it.
+    # The reviewer blames the script, so that it always weighs 100 and the verdict covers no other
+    # file. A preview first shows which other bundles that would hold or release: here, none.
+    script=$(echo 'alert("You won!")' | sha256sum | cut -c1-64)
+    verdict='{"ruling": "condemned", "blame": ["'$script'"]}'
+    curl $url/review/bundles/$id/preview --oauth2-bearer $chief --json "$verdict"
+    curl -X PUT $url/review/bundles/$id/verdict --oauth2-bearer $chief --json "$verdict"
+
+    # Reversing the verdict releases the copy, as its preview says.
+    curl $url/review/bundles/$id/preview --oauth2-bearer $chief --json '{"ruling": "reversed"}'
     curl -X DELETE $url/review/bundles/$id/verdict --oauth2-bearer $chief
     curl $url/ads/$copy/files/js/shoes.js
 
 **Restrict who can reach `/join`,** as with a proxy, since anyone who can may open an account. Enough
-accounts can slow the queue, fill the memory and then stop verdicts.
+accounts can slow the queue and previews, fill the memory and then stop verdicts.
 
 The first start on an earlier release's data adds its verdicts to the counts of advertisers, and that
 release can't open the data afterward. That takes disk and memory. If memory is already nearly full,
 the start ends with "memory is full", and goes on where it stopped once `STET_MEMORY` is raised.
+Nor can a release without blame open data that has some, so take a backup first.
 
 ## Scoring
 
 Files are matched by their SHA-256 *digest*, so a new name hides nothing, but a changed byte does.
-A file that's trusted, or isn't in any condemned bundle, weighs 0. For any other, rounding down:
+A condemnation *covers* all its bundle's files, unless it has `blame`, a list of some of their
+digests. Then it covers only those, and says nothing about the rest.
+
+A file that's trusted, or that no standing condemnation covers, weighs 0. Otherwise, one that any of
+them blames weighs 100. For any other, rounding down:
 
     rarity = 1000 / (9 + max(1, had - condemned advertisers + 1))
     weight = rarity * 2 / (2 + cleared advertisers)
 
 Each condemnation saves how many advertisers have the file, and `had` is the lowest such count among
-those that stand. The other two count the different advertisers who have the file in a bundle that
-stands condemned, or cleared, right now. An advertiser with both kinds counts in both. Reviewers see
-the three as `advertisers_when_condemned`, `condemned_advertisers` and `cleared_advertisers`.
+those that stand and cover it. The other two count the different advertisers of those bundles, and of
+the bundles with the file that stand cleared. An advertiser with both kinds counts in both.
+Reviewers see the three as `advertisers_when_condemned`, `condemned_advertisers` and
+`cleared_advertisers`.
 
 A bundle's score is the sum of its distinct files' weights. Its status is `condemned` or `cleared` if
 a reviewer has said so. Otherwise it's `held` with a score of 50 or more, and `unreviewed` below that.
-So a single file holds a bundle if up to ten advertisers besides the condemned ones had it, and
-cleared ads from three advertisers are enough to stop it doing so alone.
+So a single unblamed file holds a bundle if up to ten advertisers besides the condemned ones had
+it, and cleared ads from three advertisers are enough to stop it doing so alone.
 
 ## Routes
 
@@ -67,8 +81,9 @@ cleared ads from three advertisers are enough to stop it doing so alone.
 | | `POST /logout` | Ends the session |
 | Reviewer | `GET /review/queue` | The held bundles, highest score first. `min_score=1` adds weaker matches, and `related_to=ID` keeps those that share a weighted file with that bundle |
 | | `GET /review/bundles` | All bundles, newest first, or those with a `status` |
-| | `GET /review/bundles/:id`, `GET /review/bundles/:id/files/PATH` | A bundle with its evidence: each file that counts, why it weighs what it does, and up to ten condemned `sources` |
-| | `PUT`, `DELETE /review/bundles/:id/verdict` | Gives or reverses a verdict: a `ruling` of `condemned` or `cleared`, and an optional `reason`. It's 403 on one's own bundle |
+| | `GET /review/bundles/:id`, `GET /review/bundles/:id/files/PATH` | A bundle with its evidence: each file that counts, why it weighs what it does, and up to ten condemned `sources`, starting with its `blamed_bundles`. It also has the verdict's `blame`, if any, and how many `advertisers` have each of its `files` now |
+| | `PUT`, `DELETE /review/bundles/:id/verdict` | Gives or reverses a verdict: a `ruling` of `condemned` or `cleared`, an optional `reason`, and for a condemnation an optional `blame`. Blame that's empty or isn't the bundle's gets 400. It's 403 on one's own bundle |
+| | `POST /review/bundles/:id/preview` | Takes a verdict's body, whose `ruling` may also be `reversed`, refuses what that would, and changes nothing. Returns the `status` that this bundle would have, and the others that it `would_hold` and `would_release`. Each has their `count`, their number of `advertisers` and the oldest 200 `bundles` |
 | | `GET /review/files/:digest`, `GET /review/trusted` | One file's weight, or the trusted files |
 | | `PUT`, `DELETE /review/trusted/:digest` | Trusts a file, given `{}` or a `reason`, or stops trusting it |
 | Admin | `PUT`, `DELETE /reviewers/:id` | Appoints or dismisses a reviewer |
@@ -113,11 +128,15 @@ reviewer. That only admins do so is tested, and package.stet lets only src/accou
 - A bundle is held exactly when it has no verdict and scores 50 or more. Its score counts each
   distinct file once, by the formula above, so padding doesn't lower it.
 - A trusted file adds nothing (1), and nor does one that's in no condemned bundle. So a held bundle
-  always shares an untrusted file with a stored bundle that stands condemned (2).
+  always shares an untrusted file with a stored bundle that stands condemned (2), and if that
+  condemnation has blame, it's a blamed file (10).
+- A blamed file that isn't trusted weighs 100, and holds each bundle that has it and no verdict (11).
+- Blame is accepted exactly when it's a condemnation's, isn't empty and has only that bundle's files.
+  It replaces any earlier blame, and a refusal changes nothing.
 - Giving or reversing a verdict, and trusting a file or ceasing to, change that decision and no
   other.
 - An advertiser counts once among a file's cleared advertisers if any of their bundles with it stands
-  cleared, and otherwise not at all. The same goes for the condemned ones (3, 8, 9).
+  cleared, and otherwise not at all. The same goes for the condemnations that cover it (3, 8, 9, 10).
 - A new ruling saves how many different advertisers have each file, and a repeated one keeps its
   counts. A lower `had` or more condemned advertisers never lower a weight, and more cleared
   advertisers never raise it (5).
@@ -134,6 +153,11 @@ reviewer. That only admins do so is tested, and package.stet lets only src/accou
   status. For `GET /ads/:id`, it depends only on a served ad's files (6). That doesn't cover timing,
   an upload's reply or a download's headers, which can show that a file is stored.
 
+**Proved of a preview (12),** whose route the compiler keeps from saving anything:
+- It works from the very decisions that the verdict or reversal would leave, and refuses the same
+  bundles and blame.
+- Its search finds exactly the other bundles that would go from served to held, and from held to served.
+
 **Only checked at run time:**
 - That a new bundle's files are stored, before each change is saved.
 - That `had` is a count that a standing condemnation saved for that file, on every lookup (3).
@@ -141,16 +165,20 @@ reviewer. That only admins do so is tested, and package.stet lets only src/accou
 **Only tested:**
 - That this count is the *lowest* of them, since the store's index hides its order from proofs. So
   where a file's condemnations have different counts, the exact weight before and after a reversal
-  is only tested. So is the rule that condemning never lowers a weight and clearing never raises it (5).
+  is only tested. So is the rule that condemning never lowers a weight and clearing never raises it (5),
+  and that blame leaves its bundle's other files weighing just what they would without that verdict (10).
 - That the upgrade reaches every old verdict before a request is served, which the proofs of the
   counts and of rule 4 assume. The tests open data that the earlier release wrote.
-- That serving an ad doesn't visit the judged bundles that share its files.
+- That serving an ad doesn't visit the judged bundles that share its files, or blame them.
 - That staff means reviewers and admins, and that every path that's accepted can be downloaded.
 - That a page of `/review/bundles` fits in a request's CPU time, among a thousand large bundles.
   The queue has no such bound, and takes longer the more bundles have a condemned file.
+- That a preview answers when 10,000 bundles share a file. It runs the queue's search twice, so it
+  slows as the queue does.
+- A preview's counts, order and scores, and that it refuses with the same status as the verdict (12).
 - That the routes pass on what was asked and send what was found, the lists' order, pages and filters,
-  and the evidence's counts and `sources`. A plain model is compared with the reviewers' and `/ads`
-  routes on generated histories, with up to 12 advertisers.
+  and a report's counts, `blame` and `sources`. A plain model is compared with the reviewers' and
+  `/ads` routes on generated histories, with up to 12 advertisers.
 - That no route's reply gives away another advertiser's held bundle, or how strong the evidence is.
 - That files come back byte for byte and identical ones are stored once (7), and what survives races,
   crashes, power losses and a failing or full disk.
