@@ -1,7 +1,9 @@
 # Notes
 
 ## Open questions
-None.
+- What should condemning a file's copies do with the caller's own held copy? Rule 4 forbids that
+  verdict, so the call passes over it and condemns the rest. It stays held, for another reviewer.
+  `remaining` doesn't count it, so that calling until that's 0 comes to an end.
 
 ## Rules that must always hold
 1. A file that's marked as trusted never counts against my bundle.
@@ -23,6 +25,9 @@ None.
 10. A condemnation that blames some files never counts against a bundle that has none of them.
 11. A bundle with no verdict is held whenever it has a blamed file that isn't trusted.
 12. A preview changes nothing, and tells exactly what that verdict or reversal would do if it came next.
+13. Condemning a file's copies condemns only bundles that were held and have that file.
+14. Condemning a file's copies changes no bundle's score, and no ad starts or stops being served.
+15. One call's verdicts are saved all together or not at all, even in a crash.
 
 ## Other rules
 - Bundles and accounts can't be edited or deleted, since any bundle may be needed as evidence.
