@@ -57,6 +57,10 @@ pub fn ask_preview(reviewer: TestClient, id: Str, body: Str) -> Reply {
   reviewer.post("/review/bundles/{id}/preview", body)
 }
 
+pub fn condemn_copies_of(reviewer: TestClient, content: Str, body: Str = `{}`) -> Reply {
+  reviewer.post("/review/files/{digest_of(content)}/condemn", body)
+}
+
 pub fn undo_verdict(reviewer: TestClient, id: Str) {
   expect reviewer.delete("/review/bundles/{id}/verdict").status() == 200
 }

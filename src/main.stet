@@ -11,6 +11,7 @@ import server/members
 import server/saved_state
 import ./accounts
 import ./advertising
+import ./copies
 import ./previewing
 import ./privacy
 import ./queue
@@ -23,6 +24,7 @@ import ./upgrade
 fn add_routes(edit router: http.Router<Text>) {
   accounts.add_routes(edit router)
   advertising.add_routes(edit router)
+  copies.add_routes(edit router)
   previewing.add_routes(edit router)
   queue.add_routes(edit router)
   reviewing.add_routes(edit router)

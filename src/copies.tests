@@ -1,0 +1,172 @@
+import server/scenarios { Reply, TestClient, anonymous, kill, start }
+import ./bundle { digest_of }
+import ./clients {
+  admin, blame, condemn_copies_of, expect_scored, judge, listed_ids, sign_up, statuses, submit,
+  submit_copies, undo_verdict, with_server,
+}
+
+with scenarios
+
+const script: Digest = digest_of("script")
+const nothing_left = `{"bundles":[],"remaining":0}`
+
+fn expect_condemned(reply: Reply, ids: [Text], remaining: Int = 0) {
+  expect reply.status() == 200
+  answer = json.decode<Condemned>(reply.body)
+  expect answer.bundles.map(it => it.id) == ids and answer.remaining == remaining
+  expect answer.bundles.all(it => it.status is :condemned)
+}
+
+fn in_file_report(reviewer: TestClient, content: Str, field: Str) -> Int {
+  reviewer.get("/review/files/{digest_of(content)}").int_at(field)
+}
+
+fn upload_copies(client: TestClient, count: Size) -> List<Text> {
+  List.filled_by(count, i => clients.upload(client, "ad {i}", [("a.js", "script")]).text_at("id"))
+}
+
+test "one call gives each held copy an ordinary verdict" {
+  with_server(() => {
+    (ids, rae) = (submit_copies(32), admin())
+    blame(rae, ids[0], ["script"])
+    caller = rae.get("/review/bundles/{ids[0]}").text_at("verdict.reviewer")
+    queued = rae.get("/review/queue").json_at("bundles")
+
+    reply = condemn_copies_of(rae, "script", `{"reason":"scam ring"}`)
+    expect_condemned(reply, ids[1..])
+    expect reply.json_at("bundles") == queued.replace(`"held"`, `"condemned"`)
+    if each(false, true) {
+      kill()
+      start([])
+    }
+
+    expect listed_ids(rae, "/review/queue?") == []
+    for id in ids[1..] {
+      report = rae.get("/review/bundles/{id}")
+      expect report.text_at("verdict.reviewer") == caller
+      expect report.text_at("verdict.reason") == "scam ring"
+      expect report.json_at("blame") == json.encode([script]) and report.int_at("score") == 100
+    }
+
+    expect in_file_report(rae, "script", "blamed_bundles") == 32
+    expect condemn_copies_of(rae, "script").body == nothing_left
+  })
+}
+
+test "standing verdicts and the copies' other files are left alone" {
+  with_server(() => {
+    (ann, bo) = (submit(sign_up("ann"), ["logo"]), submit(sign_up("bo"), ["script"]))
+    (dee, cy) = (submit(sign_up("dee"), ["script"]), submit(sign_up("cy"), ["script", "logo"]))
+    rae = admin()
+    body = json.object().put("ruling", "condemned").put("reason", "first").put("blame", [script])
+    first = rae.put("/review/bundles/{bo}/verdict", body.finish())
+    judge(rae, dee, "cleared")
+
+    expect_condemned(condemn_copies_of(rae, "script"), [cy])
+    expect rae.get("/review/bundles/{cy}").text_at("verdict.reason") == ""
+    expect rae.get("/review/bundles/{bo}").json_at("verdict") == first.json_at("verdict")
+    expect_scored(rae, [dee], 100, "cleared")
+    expect_scored(rae, [ann], 0, "unreviewed")
+    expect in_file_report(rae, "logo", "condemned_bundles") == 0
+  })
+}
+
+test "a copy's verdict outlasts the first one, and is reversed by itself" {
+  with_server(() => {
+    (ann, bo) = (submit(sign_up("ann"), ["logo"]), submit(sign_up("bo"), ["script", "logo"]))
+    (cy, rae) = (submit(sign_up("cy"), ["script"]), admin())
+    blame(rae, bo, ["script", "logo"])
+    expect_condemned(condemn_copies_of(rae, "script"), [cy])
+    expect_scored(rae, [ann], 100, "held")
+
+    undo_verdict(rae, bo)
+    expect_scored(rae, [ann], 0, "unreviewed")
+    expect_scored(rae, [bo], 100, "held")
+    expect statuses(rae, [cy]) == ["condemned"]
+    undo_verdict(rae, cy)
+    expect_scored(rae, [ann, bo, cy], 0, "unreviewed")
+  })
+}
+
+test "the copies' verdicts count the advertisers afresh, and a later copy is only held" {
+  with_server(() => {
+    (ids, rae) = (submit_copies(2), admin())
+    blame(rae, ids[0], ["script"])
+    dee = submit(sign_up("dee"), ["script"])
+    expect_condemned(condemn_copies_of(rae, "script"), [ids[1], dee])
+
+    expect_scored(rae, [submit(sign_up("eve"), ["script"])], 100, "held")
+    expect in_file_report(rae, "script", "advertisers_when_condemned") == 2
+    undo_verdict(rae, ids[0])
+    expect in_file_report(rae, "script", "advertisers_when_condemned") == 3
+  })
+}
+
+test "a call condemns the oldest 200 copies, and counts the rest" {
+  with_server(() => {
+    (ids, rae) = (upload_copies(sign_up("ann"), 205), admin())
+    blame(rae, submit(sign_up("bo"), ["script"]), ["script"])
+    expect_condemned(condemn_copies_of(rae, "script"), ids[..200], remaining: 5)
+    expect_scored(rae, ids[200..], 100, "held")
+    expect_condemned(condemn_copies_of(rae, "script"), ids[200..])
+  })
+}
+
+// These refusals come first, whatever is known of the file.
+fn expect_bad_calls_refused(reviewer: TestClient, advertiser: TestClient) {
+  expect condemn_copies_of(anonymous(), "script").status() == 401
+  expect condemn_copies_of(advertiser, "script").status() == 403
+  expect reviewer.post("/review/files/{script.upper_ascii()}/condemn", `{}`).status() == 404
+  bodies: List<Text> = [
+    json.object().put("reason", "a".repeat(2_001)).finish(),
+    json.object().put("blame", [script]).finish(),
+    `{"reason":null}`,
+    "",
+  ]
+
+  for body in bodies {
+    expect condemn_copies_of(reviewer, "script", body).status() == 400
+    expect reviewer.put("/review/trusted/{script}", body).status() == 400
+  }
+}
+
+test "condemning copies takes a reviewer, and a blamed file that isn't trusted" {
+  with_server(() => {
+    (cy, rae) = (sign_up("cy"), admin())
+    (original, held) = (submit(sign_up("bo"), ["script"]), submit(cy, ["script"]))
+    judge(rae, original, "condemned")
+    expect condemn_copies_of(rae, "script").status() == 409
+    expect condemn_copies_of(rae, "logo").status() == 409
+    expect_bad_calls_refused(rae, cy)
+    expect_scored(rae, [held], 90, "held")
+
+    blame(rae, original, ["script"])
+    expect rae.put("/review/trusted/{script}", `{}`).status() == 200
+    expect condemn_copies_of(rae, "script").status() == 409
+    expect rae.delete("/review/trusted/{script}").status() == 200
+    expect_bad_calls_refused(rae, cy)
+    expect_scored(rae, [held], 100, "held")
+  })
+}
+
+fn second_reviewer() -> TestClient {
+  id = anonymous().post("/join", "name=sam&password=sam+password", :form).text_at("id")
+  expect admin().put("/reviewers/{id}", "").status() == 204
+  clients.log_in("sam")
+}
+
+test "the caller's own copies stay held for another reviewer, and aren't counted" {
+  with_server(() => {
+    rae = admin()
+    oldest = submit(rae, ["script"])
+    others = upload_copies(sign_up("ann"), 202)
+    newest = submit(rae, ["script", "logo"])
+    blame(rae, others[0], ["script"])
+
+    expect_condemned(condemn_copies_of(rae, "script"), others[1..201], remaining: 1)
+    expect_condemned(condemn_copies_of(rae, "script"), others[201..])
+    expect condemn_copies_of(rae, "script").body == nothing_left
+    expect_scored(rae, [oldest, newest], 100, "held")
+    expect_condemned(condemn_copies_of(second_reviewer(), "script"), [oldest, newest])
+  })
+}
