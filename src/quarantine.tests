@@ -18,6 +18,7 @@ type Action =
   | spread(File)  // Each alias uploads it, unless they have already.
   | condemn(u8)
   | blame(u8, [u8; 2])  // The last two numbers each pick one of that ad's files.
+  | condemn_copies(File)
   | clear(u8)
   | undo(u8)
   | trust(File)
@@ -149,6 +150,34 @@ fn Model.add_ad(edit self, people: [TestClient], account: Int, files: Files) {
   @ads.push(Ad { id, account, files })
 }
 
+// The call may change no score, and start or stop no ad.
+fn Model.condemn_copies(edit self, file: File, reviewer: TestClient) {
+  reply = clients.condemn_copies_of(reviewer, file.name)
+  if @trusted.has(file) or not @ads.any(ad => ad.blame.has(file)) {
+    expect reply.status() == 409
+    return
+  }
+
+  earlier = copy self
+  held = earlier.ads.filter(ad => ad.files.has(file) and earlier.status(ad) == "held")
+  for edit ad in @ads {
+    if held.has(ad) {
+      ad.judgment = :condemned(earlier.ads.size)
+      ad.blame = [file]
+    }
+  }
+
+  expect reply.int_at("remaining") == 0
+  expect json.decode<List<Moved>>(reply.json_at("bundles"))
+    == held.map(ad => Moved { id: ad.id, status: "condemned", score: earlier.score(ad) })
+
+  for ad in earlier.ads {
+    expect reviewer.get("/review/bundles/{ad.id}").int_at("score") == earlier.score(ad)
+    was_served = earlier.status(ad) is "unreviewed" | "cleared"
+    expect anonymous().get("/ads/{ad.id}").status() == if was_served { 200 } else { 404 }
+  }
+}
+
 // Takes the action in both the model and the server.
 fn Model.act(edit self, action: Action, people: [TestClient], reviewer: TestClient) {
   match action {
@@ -171,6 +200,7 @@ fn Model.act(edit self, action: Action, people: [TestClient], reviewer: TestClie
       if ad.judgment is not :condemned(_) { ad.judgment = :condemned(ad_count) }
       ad.blame = picked
     }
+    :condemn_copies(file) => @condemn_copies(file, reviewer)
     :clear(number) => {
       edit ad = @ads[number % @ads.size]
       judge(reviewer, ad.id, "cleared")
@@ -376,4 +406,20 @@ test "a trusted file may be blamed, and blame ends with its condemnation" with s
 
 test "a clearance can release other bundles, and ending it can hold them" with scenarios {
   expect_agreement(shared_file, [:clear(2), each(Action.undo(2), Action.blame(2, [2, 2]))])
+}
+
+// Two files are blamed, and their copies share an unblamed file that has weight.
+const blamed_files: List<Action> = [
+  :upload(:ann, [:a, :b, :c]),
+  :upload(:bo, [:c, :c, :d]),
+  :upload(:cy, [:a, :b, :c]),
+  :upload(:cy, [:b, :c, :d]),
+  :spread(:c),
+  :blame(0, [0, 1]),
+  :condemn(1),
+]
+
+test "condemning copies agrees with the model after any history" (actions: Actions) with scenarios {
+  set_time_limit(5m)
+  expect_agreement(blamed_files + actions, File.all.map(file => Action.condemn_copies(file)))
 }
