@@ -14,7 +14,11 @@ const max_per_call = 200
 pub fn add_routes(edit router: http.Router<Text>) {
   claim before http.Router.adds(_, route, _) { route.entry is :staff }
 
-  router.write("POST /review/files/:digest/condemn", condemn)
+  // A call may weigh 40,000 files, and it counts every copy. That can take more than the second
+  // that a change gets by default, and the caller has no way to ask for less.
+  router.with(http.Options { cpu: 30s }, group => {
+    group.write("POST /review/files/:digest/condemn", condemn)
+  })
 }
 
 data Grounds is Json { reason: Reason = "" }
@@ -50,11 +54,13 @@ fn condemn_copies(edit state: State, tx: Tx, digest: Digest, reason: Reason) -> 
 // Returns the bundles that have the file and no verdict, oldest first. It leaves out the reviewer's
 // own, which only another reviewer may judge.
 fn find_copies(state: State, reviewer: Str, digest: Digest) -> List<Text> {
-  var ids = state.catalog.bundles.all_with_key(it => it.file, digest).keys()
-  ids.retain(id => {
-    not state.decisions.verdicts.has(id)
-      and state.catalog.bundles.read(id, row => row.advertiser) != reviewer
-  })
+  var ids = List<Text>()
+  for row in state.catalog.bundles.all_with_key(it => it.file, digest) {
+    id = row.key()
+    if not state.decisions.verdicts.has(id) and row.read(it => it.advertiser != reviewer) {
+      ids.push(id)
+    }
+  }
 
   ids
 }

@@ -1,3 +1,4 @@
+import tasks
 import server/scenarios { Reply, TestClient, anonymous, kill, start }
 import ./bundle { digest_of }
 import ./clients {
@@ -168,5 +169,65 @@ test "the caller's own copies stay held for another reviewer, and aren't counted
     expect condemn_copies_of(rae, "script").body == nothing_left
     expect_scored(rae, [oldest, newest], 100, "held")
     expect_condemned(condemn_copies_of(second_reviewer(), "script"), [oldest, newest])
+  })
+}
+
+test "whatever fails, a call's verdicts are saved together or not at all" {
+  with_server(() => {
+    (ids, rae) = (upload_copies(sign_up("ann"), 4), admin())
+    blame(rae, ids[0], ["script"])
+    reply = simulate(() => condemn_copies_of(rae, "script"))
+
+    is_saved = statuses(rae, ids[1..]).has("condemned")
+    if reply.end is :status(200) { expect is_saved }
+    expect statuses(rae, ids[1..]).all(it => it == if is_saved { "condemned" } else { "held" })
+    expect_condemned(condemn_copies_of(rae, "script"), if is_saved { ids[..0] } else { ids[1..] })
+    expect in_file_report(rae, "script", "blamed_bundles") == 4
+  })
+}
+
+test "racing calls condemn each copy once, and never overrule a clearance" {
+  with_server(() => {
+    (ids, reviewers) = (upload_copies(sign_up("ann"), 4), [admin(), second_reviewer()])
+    blame(reviewers[0], ids[0], ["script"])
+    replies = simulate(only: [], () => tasks.map_index(3, i => {
+      if i < reviewers.size { return condemn_copies_of(reviewers[i], "script") }
+      reviewers[0].put("/review/bundles/{ids[3]}/verdict", `{"ruling":"cleared"}`)
+    }))
+
+    listed = replies[..2].flat_map(reply => json.decode<Condemned>(reply.body).bundles)
+    condemned = listed.map(it => it.id)
+    expect condemned == ids[1..] or condemned == ids[1..3]
+    expect statuses(reviewers[0], ids[1..]) == ["condemned", "condemned", "cleared"]
+  })
+}
+
+test "a call that races the end of the blame condemns every copy or is refused" {
+  with_server(() => {
+    (ids, rae) = (upload_copies(sign_up("ann"), 3), admin())
+    blame(rae, ids[0], ["script"])
+    replies = simulate(only: [], () => tasks.map_index(2, i => {
+      if i == 0 { return condemn_copies_of(rae, "script") }
+      rae.delete("/review/bundles/{ids[0]}/verdict")
+    }))
+
+    if replies[0].status() == 409 {
+      expect_scored(rae, ids, 0, "unreviewed")
+    } else {
+      expect_condemned(replies[0], ids[1..])
+      expect statuses(rae, ids) == ["held", "condemned", "condemned"]
+    }
+  })
+}
+
+test "one call condemns 200 of the largest bundles" {
+  set_time_limit(5m)
+  with_server(() => {
+    (ann, rae) = (sign_up("ann"), admin())
+    files = List.filled_by(200, i => ("{i}.js", "trick {i}"))
+    ids = List.filled_by(201, i => clients.upload(ann, "ad {i}", files).text_at("id"))
+    blame(rae, ids[0], files.map(file => file.1))
+    body = json.object().put("reason", "a".repeat(2_000)).finish()
+    expect_condemned(condemn_copies_of(rae, "trick 0", body), ids[1..])
   })
 }

@@ -21,6 +21,11 @@ fn set_up_customer(name: Str) -> Customer {
   _ = clients.ask_preview(admin(), id, clients.blaming(["script of {name}"]))
   _ = clients.ask_preview(admin(), id, `{"ruling":"cleared"}`)
   _ = clients.ask_preview(admin(), id, `{"ruling":"reversed"}`)
+  original = clients.submit(owner, ["trick of {name}"])
+  clients.judge(admin(), original, "cleared")
+  clients.blame(admin(), original, ["trick of {name}"])
+  _ = clients.submit(owner, ["trick of {name}", "logo of {name}"])
+  _ = clients.condemn_copies_of(admin(), "trick of {name}")
   former = anonymous().post("/join", "name=former_{name}&password=former+password", :form)
   _ = admin().put("/reviewers/{former.text_at("id")}", "")
   _ = admin().delete("/reviewers/{former.text_at("id")}")
@@ -37,6 +42,7 @@ test "each route keeps advertisers apart" {
   access_test.run(with_server, set_up_customer, [
     :shared_input("GET /ads/:id", "id"),
     :shared_input("GET /ads/:id/files/*", "id"),
+    :outlives_removal("GET /ads/:id/files/*"),  // It needs no token, so logging out can't end it.
   ])
 }
 
