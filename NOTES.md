@@ -49,6 +49,8 @@
 - A file's blaming `sources`, and then its others, go by the lowest saved count and then by age.
 - A bundle whose verdict is reversed is scored like any other, so it may be held. Reversing when
   there's no verdict changes nothing, and succeeds unless the bundle is one's own.
+- On a full disk, a large call to condemn copies gets 507. It stops no ad, so it isn't given the room
+  that's kept for verdicts that do.
 - A file can be trusted before anyone has uploaded it.
 - A download that began before a hold runs to its end.
 - A decision can reorder the queue, so a bundle may repeat or be skipped between its pages.

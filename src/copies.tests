@@ -231,3 +231,22 @@ test "one call condemns 200 of the largest bundles" {
     expect_condemned(condemn_copies_of(rae, "trick 0", body), ids[1..])
   })
 }
+
+test "on a full disk, a large call is refused whole, and leaves room to stop an ad" {
+  set_time_limit(2m)
+  with_server(() => {
+    (ann, rae) = (sign_up("ann"), admin())
+    files = List.filled_by(40, i => ("{i}.js", "trick {i}"))
+    many = List.filled_by(201, i => clients.upload(ann, "trick {i}", files).text_at("id"))
+    few = upload_copies(ann, 3)
+    blame(rae, many[0], ["trick 0"])
+    scenarios.main_host().edit_disk(disk => { disk.free_bytes = 0 })
+    expect clients.upload(ann, "filler", [("a.js", "filler")]).status() == 507
+
+    body = json.object().put("reason", "a".repeat(2_000)).finish()
+    expect condemn_copies_of(rae, "trick 0", body).status() == 507
+    expect in_file_report(rae, "trick 0", "blamed_bundles") == 1
+    blame(rae, few[0], ["script"])
+    expect_condemned(condemn_copies_of(rae, "script"), few[1..])
+  })
+}
