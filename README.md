@@ -40,7 +40,8 @@ settings create the first reviewer, who can appoint others. In another shell:
     curl $url/ads/$copy/files/js/shoes.js
 
 **Restrict who can reach `/join`,** as with a proxy, since anyone who can may open an account. Enough
-accounts can slow the queue and previews, fill the memory and then stop verdicts.
+accounts can slow the queue, previews and the condemning of copies, fill the memory and then stop
+verdicts.
 
 The first start on an earlier release's data adds its verdicts to the counts of advertisers, and that
 release can't open the data afterward. That takes disk and memory. If memory is already nearly full,
@@ -85,6 +86,7 @@ it, and cleared ads from three advertisers are enough to stop it doing so alone.
 | | `PUT`, `DELETE /review/bundles/:id/verdict` | Gives or reverses a verdict: a `ruling` of `condemned` or `cleared`, an optional `reason`, and for a condemnation an optional `blame`. Blame that's empty or isn't the bundle's gets 400. It's 403 on one's own bundle |
 | | `POST /review/bundles/:id/preview` | Takes a verdict's body, whose `ruling` may also be `reversed`, refuses what that would, and changes nothing. Returns the `status` that this bundle would have, and the others that it `would_hold` and `would_release`. Each has their `count`, their number of `advertisers` and the oldest 200 `bundles` |
 | | `GET /review/files/:digest`, `GET /review/trusted` | One file's weight, or the trusted files |
+| | `POST /review/files/:digest/condemn` | Given `{}` or a `reason`, condemns the oldest 200 held bundles that have this file, each by an ordinary verdict that blames just that file. Returns those `bundles`, and how many are `remaining` for further calls. The caller's own stay held, and aren't counted. It's 409 unless a standing condemnation blames the file and it isn't trusted |
 | | `PUT`, `DELETE /review/trusted/:digest` | Trusts a file, given `{}` or a `reason`, or stops trusting it |
 | Admin | `PUT`, `DELETE /reviewers/:id` | Appoints or dismisses a reviewer |
 
@@ -158,6 +160,14 @@ reviewer. That only admins do so is tested, and package.stet lets only src/accou
   bundles and blame.
 - Its search finds exactly the other bundles that would go from served to held, and from held to served.
 
+**Proved of condemning a file's copies:**
+- It's refused exactly when no standing condemnation blames the file or the file is trusted, and then
+  changes nothing.
+- Its search finds exactly the bundles that have the file, have no verdict and aren't the caller's.
+  It condemns 200 of them, or all if there are fewer, and counts the rest.
+- Each of those was held and has the file (13), and gets the caller's verdict, with that reason and a
+  blame of just that file. No other decision changes, and no file starts or stops being covered or blamed.
+
 **Only checked at run time:**
 - That a new bundle's files are stored, before each change is saved.
 - That `had` is a count that a standing condemnation saved for that file, on every lookup (3).
@@ -176,6 +186,10 @@ reviewer. That only admins do so is tested, and package.stet lets only src/accou
 - That a preview answers when 10,000 bundles share a file. It runs the queue's search twice, so it
   slows as the queue does.
 - A preview's counts, order and scores, and that it refuses with the same status as the verdict (12).
+- That condemning copies takes the oldest first, changes no score, and starts or stops no ad (14), and
+  that one call's verdicts are saved together or not at all (15).
+- That one call can condemn 200 bundles of 200 files. It visits every bundle that has the file, so it
+  takes longer the more there are, and other writes wait for it.
 - That the routes pass on what was asked and send what was found, the lists' order, pages and filters,
   and a report's counts, `blame` and `sources`. A plain model is compared with the reviewers' and
   `/ads` routes on generated histories, with up to 12 advertisers.
