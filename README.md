@@ -105,30 +105,37 @@ ETag, and an advertiser at their quota gets 201 for a stored file and 403 for a 
 
 ## What's checked
 
-The numbers are those of the rules in NOTES.md. The proofs take the server library's word for its
-tables, indexes and sign-in, and say nothing of a request that panics.
+The numbers are those of the rules in NOTES.md. All the proofs have these limits:
+- They take the server library's word for its tables, indexes and sign-in.
+- They say nothing of a request that panics, or that runs out of time, memory or disk.
+- They cover the record of each file, and not its bytes on disk.
+- Apart from the first group below, they're about the code that a route calls. That the route hands
+  it the right caller, path and body, and sends back its answer, is only tested.
 
 **Proved of every change,** including those of routes that are added later:
-- Only reviewers and admins change a verdict or a file's trust (6). Anyone else's change leaves every
-  decision and stored bundle as it was, so it can't get a held or condemned ad served (4).
-  The one exception is the upgrade at the start, which only names and counts old verdicts' advertisers.
+- Only reviewers and admins change a verdict or a file's trust (6). The one exception is the upgrade
+  at the start, which only adds whose bundle each old verdict is on.
+- Anyone else's change leaves every decision and stored bundle as it was, so it can't release a held or
+  condemned bundle (4). A new upload of that ad is another bundle, with its own score.
 - Nobody gives, changes or reverses a verdict on their own bundle (4).
 - Each verdict is on a stored bundle, and lists exactly its files (2).
-- The tables from which advertisers are counted agree with the stored bundles and the standing
-  verdicts (5, 8, 9).
+- The running counts of advertisers agree with the stored bundles and the standing verdicts (5, 8, 9).
 - A bundle belongs to whoever uploaded it, and the records of bundles and files never change (7).
 
-All but those tables are also checked before each change is saved. These don't cover who's made a
+All but the running counts are also checked before each change is saved. None covers who's made a
 reviewer. That only admins do so is tested, and package.stet lets only src/accounts.stet set a role.
 
 **Proved of an upload (7):**
 - A form that's accepted gives one entry for each of its files, with that file's path, digest and size,
-  and has no other part but its name.
-- Each file that's handed to the catalog ends up stored, and a retry gets only the caller's own bundle.
+  and has no other part but its name. That a good form is accepted is only tested.
+- Each file that's saved has a record under its digest. If there's one already, the earlier copy is
+  kept, even if it's been damaged (see the bug in REVIEWS.md).
+- A retry gets only the caller's own bundle, with the same name and files.
 
 **Proved of the scoring:**
 - A bundle is held exactly when it has no verdict and scores 50 or more. Its score counts each
-  distinct file once, by the formula above, so padding doesn't lower it.
+  distinct file once, by the formula above, so adding files doesn't lower it. That the formula's `had`
+  is the lowest count is only tested.
 - A trusted file adds nothing (1), and nor does one that's in no condemned bundle. So a held bundle
   always shares an untrusted file with a stored bundle that stands condemned (2), and if that
   condemnation has blame, it's a blamed file (10).
@@ -145,24 +152,25 @@ reviewer. That only admins do so is tested, and package.stet lets only src/accou
 
 **Proved of the lookups behind today's routes:**
 - `/ads` finds the bundle that was asked for exactly when it's neither held nor condemned, and a
-  download there sends only the stored file at that path in that bundle (4).
+  download there sends only one of that bundle's files (4).
 - The queue's search finds each bundle that has no verdict and reaches `min_score`, once and with its
   true score, and no others. At 50, those are exactly the held ones. The search for `related_to` finds
   exactly the bundles that share a weighted file.
 - The weights in a bundle's evidence are those of its own files, and add up to its score.
-- The `/review` routes are for staff, and an advertiser lists and downloads only their own bundles.
-  What `GET /bundles/:id` finds, or how it refuses, depends only on the caller's own bundle and its
-  status. For `GET /ads/:id`, it depends only on a served ad's files (6). That doesn't cover timing,
-  an upload's reply or a download's headers, which can show that a file is stored.
+- The `/review` routes are for staff, and `/bundles` lists and downloads only the caller's own (6).
+- `GET /bundles/:id` reveals only the caller's own bundle and its status, and `GET /ads/:id` only a
+  served ad's files, even by how they refuse (6). That doesn't cover timing, the list at `GET /bundles`,
+  an upload's reply or a download's headers. The last two can show that a file is stored.
 
-**Proved of a preview (12),** whose route the compiler keeps from saving anything:
-- It works from the very decisions that the verdict or reversal would leave, and refuses the same
+**Proved of a preview (12):**
+- It saves nothing, which the compiler checks.
+- It tries out exactly the change that the verdict or reversal would make, and refuses the same
   bundles and blame.
 - Its search finds exactly the other bundles that would go from served to held, and from held to served.
 
 **Proved of condemning a file's copies:**
-- It's refused exactly when no standing condemnation blames the file or the file is trusted, and then
-  changes nothing.
+- It goes ahead exactly when a standing condemnation blames the file and the file isn't trusted.
+  Otherwise it changes nothing.
 - Its search finds exactly the bundles that have the file, have no verdict and aren't the caller's.
   It condemns 200 of them, or all if there are fewer, and counts the rest.
 - Each of those was held and has the file (13), and gets the caller's verdict, with that reason and a
@@ -173,7 +181,7 @@ reviewer. That only admins do so is tested, and package.stet lets only src/accou
 - That `had` is a count that a standing condemnation saved for that file, on every lookup (3).
 
 **Only tested:**
-- That this count is the *lowest* of them, since the store's index hides its order from proofs. So
+- That `had` is the *lowest* of the saved counts, since the store's index hides its order from proofs. So
   where a file's condemnations have different counts, the exact weight before and after a reversal
   is only tested. So is the rule that condemning never lowers a weight and clearing never raises it (5),
   and that blame leaves its bundle's other files weighing just what they would without that verdict (10).
@@ -185,14 +193,14 @@ reviewer. That only admins do so is tested, and package.stet lets only src/accou
   The queue has no such bound, and takes longer the more bundles have a condemned file.
 - That a preview answers when 10,000 bundles share a file. It runs the queue's search twice, so it
   slows as the queue does.
-- A preview's counts, order and scores, and that it refuses with the same status as the verdict (12).
+- A preview's `status`, counts, order and scores, and that its refusals have the verdict's codes (12).
 - That condemning copies takes the oldest first, changes no score, and starts or stops no ad (14), and
   that one call's verdicts are saved together or not at all (15).
 - That one call can condemn 200 bundles of 200 files. It visits every bundle that has the file, so it
   takes longer the more there are, and other writes wait for it.
-- That the routes pass on what was asked and send what was found, the lists' order, pages and filters,
-  and a report's counts, `blame` and `sources`. A plain model is compared with the reviewers' and
-  `/ads` routes on generated histories, with up to 12 advertisers.
+- The lists' order, pages and filters, and a report's counts, `blame` and `sources`. A plain model is
+  compared with the reviewers' and `/ads` routes on generated histories, with up to 12 advertisers.
 - That no route's reply gives away another advertiser's held bundle, or how strong the evidence is.
+  An advertiser does see each status, so uploading a file alone shows whether it's enough for a hold.
 - That files come back byte for byte and identical ones are stored once (7), and what survives races,
   crashes, power losses and a failing or full disk.
