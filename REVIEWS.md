@@ -63,3 +63,56 @@ All of it was on the built server, over HTTP.
   clients fetching ads.
 
 I didn't try a full disk or a power loss.
+
+## 2027-01-08, a second review, at a81fcb6
+
+I found no new bug. The one above is still there, and is easy to meet on a large scale: with all of
+data/blobs missing, the server starts without a warning, `/healthz` says `ok`, and a new upload of
+bytes that it once stored gets 201 and then 503.
+
+### More gaps for the owner to decide
+
+I saw each of these. None breaks a rule as it's written.
+
+7. **A second reviewer can release a scam by agreeing that it's one.** Thirty-two advertisers have a
+   script. One reviewer condemns a copy and blames it, which holds the other 31. Another, who hasn't
+   seen that, sends a plain `condemned` for the same bundle. It gets 200, the blame is gone, and all 31
+   are served at 24. The ticket asked that a repeat replace the blame, but a reviewer has no way to
+   say "only if nobody has judged this yet".
+8. **An admin's password can't be changed, and an admin can't be removed.** After a restart with a new
+   `ADMIN_PASSWORD`, the old one still logs in and the new one gets 401. A second admin, added with a
+   new `ADMIN_NAME`, gets 403 for dismissing the first, who can still clear ads. So a leaked password
+   works for good. No route lists the reviewers either, so an admin can't check who has been appointed.
+9. **Common files can hold every honest ad that uses them,** after a condemnation without blame.
+   - A hundred advertisers share a template of six files. Condemn one ad, and the other 99 are held at
+     54. A preview would show this.
+   - A library that only the condemned advertiser had at the time still weighs 100 after a hundred
+     others take it up, and holds them all. No preview could show this.
+10. **A few large uploads at once can use up the open files.** With a hard limit of 1,024, four callers
+    sent 48 bundles of 200 tiny files between them, and 35 got 503. With six callers, about 1 in 100
+    downloads of someone else's ad got 503 too. So it went with a limit of 4,096 and 32 callers, all on
+    one account. With a hard limit of 20,000, those 32 had no trouble. README.md names no such need.
+11. **A proxy that guards `/join` has to decode the path first.** `POST /%6aoin` opens an account too,
+    and that guard is all that README.md offers against a flood of accounts.
+
+### What I tried
+
+All of it was on the built server, over HTTP.
+
+- **A failing disk:** "no space" and I/O errors, injected into its writes, syncs, opens, reads and
+  deletes during 1,600 uploads mixed with verdicts. It recovered without a restart. After a kill, all
+  that it had acknowledged was there, no refused upload was, and each file was stored once.
+- **Kills:** 20 spread over a call that condemns 200 large copies, which saved all or none each time,
+  and four while the journal was being rewritten, which lost none of the latest verdicts.
+- **The data folder:** the journal's files removed, emptied or replaced while in use, a stored file
+  with one byte changed, and data/blobs behind a link. It never sent wrong bytes. With the whole
+  journal gone, it warns and starts empty, and leaves the stored files alone.
+- **Memory:** 48 of the largest uploads at once in 128 MiB, 120 stalled uploads in 4 GiB, and a
+  restart with memory full. Once 128 MiB was full, 127 of 886 verdicts on 200-file bundles fitted and
+  the rest got 507, as README.md warns.
+- **Size:** 2,000 advertisers with 4,879 bundles that share 200 files. The queue, a preview and a call
+  to condemn copies each took under 1.3 s beside 400 clients fetching ads, and a restart took 3 s.
+- **Input:** forms that are cut short, nested or encoded, escaped and look-alike paths, ranges, repeated
+  and misspelled JSON fields, and huge numbers in queries.
+
+I didn't try a power loss or a disk that's really full, or check again what README.md calls proved.
