@@ -1,10 +1,5 @@
 # Notes
 
-## Open questions
-- What should condemning a file's copies do with the caller's own held copy? Rule 4 forbids that
-  verdict, so the call passes over it and condemns the rest. It stays held, for another reviewer.
-  `remaining` doesn't count it, so that calling until that's 0 comes to an end.
-
 ## Rules that must always hold
 1. A file that's marked as trusted never counts against my bundle.
 2. My bundle is held only for files that it shares with a condemned bundle, never with one that's
@@ -28,6 +23,7 @@
 13. Condemning a file's copies condemns only bundles that were held and have that file.
 14. Condemning a file's copies changes no bundle's score, and no ad starts or stops being served.
 15. One call's verdicts are saved all together or not at all, even in a crash.
+16. Condemning a file's copies passes over the caller's own, and `remaining` doesn't count them.
 
 ## Other rules
 - Bundles and accounts can't be edited or deleted, since any bundle may be needed as evidence.

@@ -171,7 +171,7 @@ reviewer. That only admins do so is tested, and package.stet lets only src/accou
 **Proved of condemning a file's copies:**
 - It goes ahead exactly when a standing condemnation blames the file and the file isn't trusted.
   Otherwise it changes nothing.
-- Its search finds exactly the bundles that have the file, have no verdict and aren't the caller's.
+- Its search finds exactly the bundles that have the file, have no verdict and aren't the caller's (16).
   It condemns 200 of them, or all if there are fewer, and counts the rest.
 - Each of those was held and has the file (13), and gets the caller's verdict, with that reason and a
   blame of just that file. No other decision changes, and no file starts or stops being covered or blamed.
