@@ -18,6 +18,12 @@ pub fn log_in(name: Str) -> TestClient { enter("/login", name) }
 
 pub fn admin() -> TestClient { log_in("chief") }
 
+pub fn new_reviewer(name: Str) -> TestClient {
+  id = anonymous().post("/join", "name={name}&password={name}+password", :form).text_at("id")
+  expect admin().put("/reviewers/{id}", "").status() == 204
+  log_in(name)
+}
+
 // Each file is a path and its content.
 pub fn upload(client: TestClient, name: Str, files: [(Text, Text)]) -> Reply {
   upload_bytes(client, name, files.map(((path, content)) => (path, copy content.bytes)))
@@ -51,6 +57,25 @@ pub fn blaming(contents: [Text]) -> Text {
 pub fn blame(reviewer: TestClient, id: Str, contents: [Text]) {
   reply = reviewer.put("/review/bundles/{id}/verdict", blaming(contents))
   expect reply.text_at("status") == "condemned"
+}
+
+pub const condemning = `{"ruling":"condemned"}`
+
+// The same body, with `replace`.
+pub fn replacing(body: Str, flag: Bool = true) -> Text {
+  "{body.trim_suffix("}")},\"replace\":{flag}}"
+}
+
+pub fn send_verdict(reviewer: TestClient, id: Str, body: Str) -> Reply {
+  reviewer.put("/review/bundles/{id}/verdict", body)
+}
+
+// Expects both the verdict and its preview to get this status, and to change nothing.
+pub fn expect_refused(reviewer: TestClient, id: Str, body: Str, status: Int) {
+  report = reviewer.get("/review/bundles/{id}").body
+  expect ask_preview(reviewer, id, body).status() == status
+  expect send_verdict(reviewer, id, body).status() == status
+  expect reviewer.get("/review/bundles/{id}").body == report
 }
 
 pub fn ask_preview(reviewer: TestClient, id: Str, body: Str) -> Reply {

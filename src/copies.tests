@@ -150,12 +150,6 @@ test "condemning copies takes a reviewer, and a blamed file that isn't trusted" 
   })
 }
 
-fn second_reviewer() -> TestClient {
-  id = anonymous().post("/join", "name=sam&password=sam+password", :form).text_at("id")
-  expect admin().put("/reviewers/{id}", "").status() == 204
-  clients.log_in("sam")
-}
-
 test "the caller's own copies stay held for another reviewer, and aren't counted" {
   with_server(() => {
     rae = admin()
@@ -168,7 +162,7 @@ test "the caller's own copies stay held for another reviewer, and aren't counted
     expect_condemned(condemn_copies_of(rae, "script"), others[201..])
     expect condemn_copies_of(rae, "script").body == nothing_left
     expect_scored(rae, [oldest, newest], 100, "held")
-    expect_condemned(condemn_copies_of(second_reviewer(), "script"), [oldest, newest])
+    expect_condemned(condemn_copies_of(clients.new_reviewer("sam"), "script"), [oldest, newest])
   })
 }
 
@@ -188,7 +182,7 @@ test "whatever fails, a call's verdicts are saved together or not at all" {
 
 test "racing calls condemn each copy once, and never overrule a clearance" {
   with_server(() => {
-    (ids, reviewers) = (upload_copies(sign_up("ann"), 4), [admin(), second_reviewer()])
+    (ids, reviewers) = (upload_copies(sign_up("ann"), 4), [admin(), clients.new_reviewer("sam")])
     blame(reviewers[0], ids[0], ["script"])
     replies = simulate(only: [], () => tasks.map_index(3, i => {
       if i < reviewers.size { return condemn_copies_of(reviewers[i], "script") }

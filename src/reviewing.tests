@@ -2,8 +2,8 @@ import tasks
 import server/scenarios { kill, start }
 import ./bundle { digest_of }
 import ./clients {
-  admin, blame, blaming, expect_scored, in_evidence, judge, sign_up, statuses, submit,
-  submit_copies, undo_verdict, with_server,
+  admin, blame, blaming, condemning, expect_refused, expect_scored, in_evidence, judge, replacing,
+  send_verdict, sign_up, statuses, submit, submit_copies, undo_verdict, with_server,
 }
 
 with scenarios
@@ -316,5 +316,46 @@ test "blame has to be a condemnation's, and name some of the bundle's own files"
       expect clients.ask_preview(rae, id, body).status() == 400
       expect rae.get("/review/bundles/{id}").body == report
     }
+  })
+}
+
+test "agreeing that an ad is a scam doesn't release its copies" {
+  with_server(() => {
+    (ids, chief, rita) = (submit_copies(32), admin(), clients.new_reviewer("rita"))
+    blame(chief, ids[0], ["script"])
+    for reviewer in [rita, chief] { expect_refused(reviewer, ids[0], condemning, 409) }
+    expect_scored(chief, ids[1..], 100, "held")
+
+    agreeing = json.object().put("ruling", "condemned").put("reason", "agreed")
+    reply = send_verdict(rita, ids[0], agreeing.put("blame", [digest_of("script")]).finish())
+    expect reply.status() == 200 and reply.text_at("verdict.reason") == "agreed"
+    expect_scored(chief, ids[1..], 100, "held")
+
+    preview = clients.ask_preview(rita, ids[0], replacing(condemning))
+    expect preview.int_at("would_release.count") == 31
+    expect send_verdict(rita, ids[0], replacing(condemning)).status() == 200
+    expect_scored(chief, ids[1..], 24, "unreviewed")
+  })
+}
+
+test "a condemnation may add to the blame, but needs `replace` to drop any" {
+  with_server(() => {
+    ann = submit(sign_up("ann"), ["logo"])
+    bo = submit(sign_up("bo"), ["script", "logo"])
+    (cy, rae) = (submit(sign_up("cy"), ["script"]), admin())
+    judge(rae, bo, "condemned")
+    blame(rae, bo, ["script"])
+    blame(rae, bo, ["script", "logo"])
+
+    expect_refused(rae, bo, blaming(["logo"]), 409)
+    expect_refused(rae, bo, replacing(blaming(["logo"]), false), 409)
+    expect_scored(rae, [ann, cy], 100, "held")
+    expect_refused(rae, bo, blaming([]), 400)
+    expect_refused(rae, bo, replacing(blaming([])), 400)
+
+    expect send_verdict(rae, bo, replacing(blaming(["logo"]))).status() == 200
+    expect_scored(rae, [cy], 0, "unreviewed")
+    judge(rae, bo, "cleared")
+    expect_scored(rae, [ann], 0, "unreviewed")
   })
 }
