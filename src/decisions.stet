@@ -312,6 +312,13 @@ pub fn Decisions.judge(
   claim @verdicts.differs_only_at(old @verdicts, id) and identical(@trusted, old @trusted)
   claim if fails { identical(self, old self) }
 
+  // Condemning a bundle never stops a file being blamed.
+  claim if ruling is :condemned {
+    every digest: Digest {
+      if (old self).blames(digest) { @blames(digest) }
+    }
+  }
+
   // The blame is just what was given, whatever it was before.
   claim if succeeds and @verdicts.row(id) is some(saved) {
     every digest: Digest {

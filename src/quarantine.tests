@@ -150,6 +150,37 @@ fn Model.add_ad(edit self, people: [TestClient], account: Int, files: Files) {
   @ads.push(Ad { id, account, files })
 }
 
+fn Model.picked(self, number: u8, picks: [u8]) -> List<File> {
+  files = @ads[number % @ads.size].files
+  picks.map(pick => files[pick % files.size])
+}
+
+fn Ad.would_lose_blame(self, blame: [File]) -> Bool { @blame.any(file => not blame.has(file)) }
+
+fn condemnation(blame: [File]) -> Text {
+  if blame.is_empty() { return clients.condemning }
+  clients.blaming(blame.map(file => copy file.name))
+}
+
+// The body of a condemnation that's accepted.
+fn Ad.body_for(self, blame: [File]) -> Text {
+  body = condemnation(blame)
+  if @would_lose_blame(blame) { clients.replacing(body) } else { body }
+}
+
+// One that would drop any blame is refused, until it's sent with `replace`.
+fn Model.condemn(edit self, number: u8, blame: [File], reviewer: TestClient) {
+  ad_count = @ads.size
+  edit ad = @ads[number % ad_count]
+  if ad.would_lose_blame(blame) {
+    clients.expect_refused(reviewer, ad.id, condemnation(blame), 409)
+  }
+
+  expect clients.send_verdict(reviewer, ad.id, ad.body_for(blame)).text_at("status") == "condemned"
+  if ad.judgment is not :condemned(_) { ad.judgment = :condemned(ad_count) }
+  ad.blame = copy blame
+}
+
 // The call may change no score, and start or stop no ad.
 fn Model.condemn_copies(edit self, file: File, reviewer: TestClient) {
   reply = clients.condemn_copies_of(reviewer, file.name)
@@ -185,21 +216,8 @@ fn Model.act(edit self, action: Action, people: [TestClient], reviewer: TestClie
     :spread(file) => for alias in Person.all.size..account_count {
       if not has_uploaded(@ads, alias, file) { @add_ad(people, alias, [file; 3]) }
     }
-    :condemn(number) => {
-      ad_count = @ads.size
-      edit ad = @ads[number % ad_count]
-      judge(reviewer, ad.id, "condemned")
-      if ad.judgment is not :condemned(_) { ad.judgment = :condemned(ad_count) }
-      ad.blame = []
-    }
-    :blame(number, picks) => {
-      ad_count = @ads.size
-      edit ad = @ads[number % ad_count]
-      picked = picks.map(pick => ad.files[pick % ad.files.size])
-      clients.blame(reviewer, ad.id, picked.map(file => copy file.name))
-      if ad.judgment is not :condemned(_) { ad.judgment = :condemned(ad_count) }
-      ad.blame = picked
-    }
+    :condemn(number) => @condemn(number, [], reviewer)
+    :blame(number, picks) => @condemn(number, @picked(number, picks), reviewer)
     :condemn_copies(file) => @condemn_copies(file, reviewer)
     :clear(number) => {
       edit ad = @ads[number % @ads.size]
@@ -250,11 +268,8 @@ fn Model.moved_from(self, was: Str, earlier: Model, judged: Ad) -> Affected {
 // If the action is a verdict or a reversal, returns its ad's number and the body of its preview.
 fn Model.proposal(self, action: Action) -> (u8, Text)? {
   match action {
-    :condemn(number) => (number, `{"ruling":"condemned"}`)
-    :blame(number, picks) => {
-      files = @ads[number % @ads.size].files
-      (number, clients.blaming(picks.map(pick => copy files[pick % files.size].name)))
-    }
+    :condemn(number) => (number, @ads[number % @ads.size].body_for([]))
+    :blame(number, picks) => (number, @ads[number % @ads.size].body_for(@picked(number, picks)))
     :clear(number) => (number, `{"ruling":"cleared"}`)
     :undo(number) => (number, `{"ruling":"reversed"}`)
     else => none
@@ -418,6 +433,11 @@ const blamed_files: List<Action> = [
   :blame(0, [0, 1]),
   :condemn(1),
 ]
+
+test "the server agrees with the model on each way to condemn a blamed ad again" with scenarios {
+  again = each(Action.condemn(0), Action.blame(0, [each(u8(0), 1, 2), each(u8(0), 1, 2)]))
+  expect_agreement(blamed_files, [again])
+}
 
 test "condemning copies agrees with the model after any history" (actions: Actions) with scenarios {
   set_time_limit(5m)
