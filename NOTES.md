@@ -24,6 +24,7 @@
 14. Condemning a file's copies changes no bundle's score, and no ad starts or stops being served.
 15. One call's verdicts are saved all together or not at all, even in a crash.
 16. Condemning a file's copies passes over the caller's own, and `remaining` doesn't count them.
+17. Condemning a bundle never stops a file being blamed, unless the reviewer says `replace`.
 
 ## Other rules
 - Bundles and accounts can't be edited or deleted, since any bundle may be needed as evidence.
@@ -34,14 +35,15 @@
 - New evidence doesn't reopen a cleared bundle.
 - A dismissed reviewer's decisions stand. So does a verdict that an earlier release let someone give
   on their own bundle, until another reviewer changes it.
-- Repeating a ruling replaces its reason, reviewer and blame, but keeps its counts of advertisers, for
-  all of the bundle's files. Reversing it and giving it again counts them afresh. Only the standing
-  verdict is kept.
+- A repeated ruling that's accepted replaces the reason, reviewer and blame, but keeps the counts of
+  advertisers, for all of the bundle's files. Reversing it and giving it again counts them afresh. Only
+  the standing verdict is kept.
 - Condemning a cleared bundle ends its clearance of all its files, even those that aren't blamed. So
   other condemnations may then weigh more, just as if the clearance were reversed.
 - A `blame` of `null` is the same as none.
 - A verdict or a preview gets 400 for a body that can't be read, then 404 or 403 for its bundle, and
-  only then 400 for a `blame` that's empty, isn't that bundle's or goes with the wrong ruling.
+  only then 400 for a `blame` that's empty, isn't that bundle's or goes with the wrong ruling. The 409
+  for dropping blame comes last, and applies even if that file is trusted or another verdict blames it.
 - A file's blaming `sources`, and then its others, go by the lowest saved count and then by age.
 - A bundle whose verdict is reversed is scored like any other, so it may be held. Reversing when
   there's no verdict changes nothing, and succeeds unless the bundle is one's own.

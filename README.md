@@ -83,7 +83,7 @@ it, and cleared ads from three advertisers are enough to stop it doing so alone.
 | Reviewer | `GET /review/queue` | The held bundles, highest score first. `min_score=1` adds weaker matches, and `related_to=ID` keeps those that share a weighted file with that bundle |
 | | `GET /review/bundles` | All bundles, newest first, or those with a `status` |
 | | `GET /review/bundles/:id`, `GET /review/bundles/:id/files/PATH` | A bundle with its evidence: each file that counts, why it weighs what it does, and up to ten condemned `sources`, starting with its `blamed_bundles`. It also has the verdict's `blame`, if any, and how many `advertisers` have each of its `files` now |
-| | `PUT`, `DELETE /review/bundles/:id/verdict` | Gives or reverses a verdict: a `ruling` of `condemned` or `cleared`, an optional `reason`, and for a condemnation an optional `blame`. Blame that's empty or isn't the bundle's gets 400. It's 403 on one's own bundle |
+| | `PUT`, `DELETE /review/bundles/:id/verdict` | Gives or reverses a verdict: a `ruling` of `condemned` or `cleared`, an optional `reason`, and for a condemnation an optional `blame`. Blame that's empty or isn't the bundle's gets 400. It's 403 on one's own bundle. A condemnation that would drop a file from the bundle's standing blame gets 409, unless it has `"replace": true` |
 | | `POST /review/bundles/:id/preview` | Takes a verdict's body, whose `ruling` may also be `reversed`, refuses what that would, and changes nothing. Returns the `status` that this bundle would have, and the others that it `would_hold` and `would_release`. Each has their `count`, their number of `advertisers` and the oldest 200 `bundles` |
 | | `GET /review/files/:digest`, `GET /review/trusted` | One file's weight, or the trusted files |
 | | `POST /review/files/:digest/condemn` | Given `{}` or a `reason`, condemns the oldest 200 held bundles that have this file, each by an ordinary verdict that blames just that file. Returns those `bundles`, and how many are `remaining` for further calls. The caller's own stay held, and aren't counted. It's 409 unless a standing condemnation blames the file and it isn't trusted |
@@ -140,8 +140,11 @@ reviewer. That only admins do so is tested, and package.stet lets only src/accou
   always shares an untrusted file with a stored bundle that stands condemned (2), and if that
   condemnation has blame, it's a blamed file (10).
 - A blamed file that isn't trusted weighs 100, and holds each bundle that has it and no verdict (11).
-- Blame is accepted exactly when it's a condemnation's, isn't empty and has only that bundle's files.
-  It replaces any earlier blame, and a refusal changes nothing.
+- Blame is accepted only if it's a condemnation's, isn't empty and has only that bundle's files. Besides
+  that, a verdict on someone else's bundle is refused only if it's a condemnation that would drop some
+  standing blame and has no `replace`. The blame that's saved is what was given, and a refusal changes
+  nothing.
+- Without `replace`, condemning a bundle never stops any file being blamed (17).
 - Giving or reversing a verdict, and trusting a file or ceasing to, change that decision and no
   other.
 - An advertiser counts once among a file's cleared advertisers if any of their bundles with it stands

@@ -289,6 +289,13 @@ fn check_blame(ruling: Ruling?, judged: Bundle, blame: List<Digest>?) -> List<Di
   Set.of(digests).keys().sorted()
 }
 
+// Whether this is a condemnation that leaves out a file which the standing verdict blames.
+spec fn drops_blame(standing: Verdict?, ruling: Ruling?, blame: List<Digest>?) -> Bool {
+  ruling is some(:condemned)
+    and standing is some(earlier)
+    and any digest in earlier.blame { not (blame is some(given) and given.has(digest)) }
+}
+
 // Gives a bundle a verdict, in place of any that it had.
 pub fn Decisions.judge(
   edit self,
@@ -298,11 +305,13 @@ pub fn Decisions.judge(
   ruling: Ruling,
   reason: Reason,
   blame: List<Digest>? = none,
+  may_drop_blame: Bool = false,
 ) {
   claim succeeds
     == (may_judge(tx.user_id, uploads, id)
       and uploads.bundles.row(id) is some(row)
-      and may_blame(ruling, row, blame))
+      and may_blame(ruling, row, blame)
+      and (may_drop_blame or not drops_blame((old @verdicts).row(id), ruling, blame)))
 
   claim if succeeds { @verdicts.row(id)?.ruling == ruling }
   claim if succeeds {
@@ -312,8 +321,8 @@ pub fn Decisions.judge(
   claim @verdicts.differs_only_at(old @verdicts, id) and identical(@trusted, old @trusted)
   claim if fails { identical(self, old self) }
 
-  // Condemning a bundle never stops a file being blamed.
-  claim if ruling is :condemned {
+  // Condemning a bundle never stops a file being blamed, unless the reviewer says that it may.
+  claim if ruling is :condemned and not may_drop_blame {
     every digest: Digest {
       if (old self).blames(digest) { @blames(digest) }
     }
@@ -337,7 +346,8 @@ pub fn Decisions.judge(
     }
   }
 
-  @set_verdict(id, @next_verdict(sign_off(tx, reason), uploads, id, ruling, blame))
+  verdict = @next_verdict(sign_off(tx, reason), uploads, id, ruling, blame, may_drop_blame)
+  @set_verdict(id, verdict)
 }
 
 // The verdict that the bundle would have after this ruling, or after a reversal if that's none.
@@ -348,13 +358,23 @@ fn Decisions.next_verdict(
   id: Str,
   proposed: Ruling?,
   blame: List<Digest>?,
+  may_drop_blame: Bool,
 ) -> Verdict? {
   judged = find_to_judge(signoff.reviewer, uploads, id)
   blamed = check_blame(proposed, judged, blame)
   ruling = try proposed
+  standing = @verdicts.get(id)
+  if ruling is :condemned and not may_drop_blame and standing is some(earlier) {
+    if not earlier.blame.all(digest => blamed.has(digest)) {
+      fail error.conflict(
+        "that would drop a blamed file, so it needs `replace`",
+        code: "drops_blame",
+      )
+    }
+  }
 
   // Repeating a ruling keeps its counts, or it would release the copies that have come since.
-  files = if @verdicts.get(id) is some(earlier) and earlier.ruling == ruling {
+  files = if standing is some(earlier) and earlier.ruling == ruling {
     earlier.files
   } else {
     judged.digests()
@@ -382,14 +402,16 @@ pub fn Decisions.supposing(
   id: Str,
   ruling: Ruling?,
   blame: List<Digest>?,
+  may_drop_blame: Bool = false,
 ) -> Decisions {
   claim succeeds
     == (may_judge(signoff.reviewer, uploads, id)
       and uploads.bundles.row(id) is some(row)
-      and may_blame(ruling, row, blame))
+      and may_blame(ruling, row, blame)
+      and (may_drop_blame or not drops_blame(@verdicts.row(id), ruling, blame)))
 
   var supposed = copy self
-  supposed.set_verdict(id, @next_verdict(signoff, uploads, id, ruling, blame))
+  supposed.set_verdict(id, @next_verdict(signoff, uploads, id, ruling, blame, may_drop_blame))
   supposed
 }
 
@@ -402,12 +424,13 @@ pub fn supposing_matches_deciding(
   ruling: Ruling?,
   reason: Reason,
   blame: List<Digest>?,
+  may_drop_blame: Bool,
 ) -> ProofOnly<Bool> {
   claim if succeeds { result }
 
-  supposed = decided.supposing(sign_off(tx, reason), uploads, id, ruling, blame)
+  supposed = decided.supposing(sign_off(tx, reason), uploads, id, ruling, blame, may_drop_blame)
   match ruling {
-    some(given) => decided.judge(tx, uploads, id, given, reason, blame)
+    some(given) => decided.judge(tx, uploads, id, given, reason, blame, may_drop_blame)
     none => decided.reverse_verdict(tx, uploads, id)
   }
 

@@ -93,11 +93,12 @@ fn History.upload(edit self, account: Int) -> Text {
 }
 
 fn History.judge(edit self, id: Str, ruling: Ruling) {
-  @decided.judge(reviewer_tx(), @uploads, id, ruling, "")
+  @decided.judge(reviewer_tx(), @uploads, id, ruling, "", may_drop_blame: true)
 }
 
 fn History.blame(edit self, id: Str, file: File) {
-  @decided.judge(reviewer_tx(), @uploads, id, :condemned, "", [bundle.digest_of(file.name)])
+  blame: List<Digest> = [bundle.digest_of(file.name)]
+  @decided.judge(reviewer_tx(), @uploads, id, :condemned, "", blame, may_drop_blame: true)
 }
 
 fn History.pick(self, number: u8) -> Text { @ids[number % @ids.size] }

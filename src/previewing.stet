@@ -29,7 +29,12 @@ table ruling_after(proposed: ProposedRuling) -> Ruling? {
   :reversed  => none
 }
 
-data Proposal is Json { ruling: ProposedRuling, reason: Reason = "", blame: List<Digest>? }
+data Proposal is Json {
+  ruling: ProposedRuling,
+  reason: Reason = "",
+  blame: List<Digest>?,
+  replace: Bool = false,
+}
 
 // `bundles` has only the oldest, but the counts are of all of them.
 data Affected is Json { count: Int, advertisers: Int, bundles: List<Summary> }
@@ -40,7 +45,8 @@ fn preview(caller: Staff<Text>, request: Request, id: Str, given: Proposal) -> P
   signoff = Signoff { reviewer: caller.id, at: Clock.now(), reason: given.reason }
   ruling = ruling_after(given.ruling)
   database.read(request, state => {
-    decided = state.decisions.supposing(signoff, state.catalog, id, ruling, given.blame)
+    decided =
+      state.decisions.supposing(signoff, state.catalog, id, ruling, given.blame, given.replace)
     compare(state, State { catalog: copy state.catalog, decisions: decided }, id)
   })
 }

@@ -1,8 +1,8 @@
 import tasks
 import server/scenarios { Reply, anonymous }
 import ./clients {
-  admin, ask_preview, blame, blaming, expect_scored, judge, sign_up, submit, submit_copies,
-  undo_verdict, with_server,
+  admin, ask_preview, blame, blaming, expect_scored, judge, replacing, sign_up, submit,
+  submit_copies, undo_verdict, with_server,
 }
 import ./fixtures { add_bundle }
 
@@ -55,7 +55,7 @@ test "a preview shows whom each choice of blame would hold, and changes nothing"
     expect_scored(rae, logos + [bo, cy], 0, "unreviewed")
 
     blame(rae, bo, ["script"])
-    moved = ask_preview(rae, bo, blaming(["logo"]))
+    moved = ask_preview(rae, bo, replacing(blaming(["logo"])))
     expect_listed(moved, "would_hold", logos, advertisers: 1, score: 100)
     expect_listed(moved, "would_release", [cy], advertisers: 1, score: 0)
   })
@@ -97,7 +97,7 @@ test "a preview that races a verdict sees all of it or none" {
     (script, logo) = (submit(ann, ["script"]), submit(ann, ["logo"]))
     both = submit(ann, ["script", "logo"])
     replies = simulate(only: [], () => tasks.map_index(2, i => {
-      if i == 0 { return ask_preview(rae, both, blaming(["logo"])) }
+      if i == 0 { return ask_preview(rae, both, replacing(blaming(["logo"]))) }
       rae.put("/review/bundles/{both}/verdict", blaming(["script"]))
     }))
 

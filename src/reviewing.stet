@@ -36,12 +36,19 @@ fn download(_: Staff<Text>, edit out: http.Stream, request: Request, id: Str, pa
   downloads.send(request, row, path.text, edit out)
 }
 
-data NewVerdict is Json { ruling: Ruling, reason: Reason = "", blame: List<Digest>? }
+data NewVerdict is Json {
+  ruling: Ruling,
+  reason: Reason = "",
+  blame: List<Digest>?,
+  replace: Bool = false,
+}
 
 fn give_verdict(caller: Staff<Text>, request: Request, id: Str, given: NewVerdict) -> Response {
   database.write(request, caller, (state, tx) => {
     tx.allow_when_full()  // Filling the disk mustn't keep a bad ad running.
-    state.decisions.judge(tx, state.catalog, id, given.ruling, given.reason, given.blame)
+    state.decisions.judge(
+      tx, state.catalog, id, given.ruling, given.reason, given.blame, given.replace,
+    )
     http.json_of(200, bundle_report(state, id))
   })
 }

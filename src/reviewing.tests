@@ -273,7 +273,7 @@ test "blame spares a bundle's other files, until the condemnation is repeated wi
     expect logo.int_at("condemned_bundles") == 0 and logo.int_at("sources.size") == 0
 
     dee = submit(sign_up("dee"), ["logo"])
-    judge(rae, bo, "condemned")
+    expect send_verdict(rae, bo, replacing(condemning)).status() == 200
     expect_scored(rae, [ann, cy, dee], 90, "held")
     report = rae.get("/review/bundles/{bo}")
     expect not report.body.contains(`"blame"`)
@@ -357,5 +357,34 @@ test "a condemnation may add to the blame, but needs `replace` to drop any" {
     expect_scored(rae, [cy], 0, "unreviewed")
     judge(rae, bo, "cleared")
     expect_scored(rae, [ann], 0, "unreviewed")
+  })
+}
+
+test "the other refusals come before the one for dropping blame, and `replace` lifts only that" {
+  flag = each(false, true)
+  with_server(() => {
+    (rita, chief) = (clients.new_reviewer("rita"), admin())
+    id = submit(rita, ["script"])
+    blame(chief, id, ["script"])
+    expect_refused(rita, id, replacing(condemning, flag), 403)
+    expect_refused(chief, "nothing", replacing(condemning, flag), 404)
+    expect_refused(chief, id, replacing(blaming(["logo"]), flag), 400)
+
+    reversal = clients.ask_preview(chief, id, replacing(`{"ruling":"reversed"}`, flag))
+    expect reversal.text_at("status") == "unreviewed"
+    expect send_verdict(chief, id, replacing(blaming(["script"]), flag)).status() == 200
+    expect send_verdict(chief, id, replacing(`{"ruling":"cleared"}`, flag)).status() == 200
+  })
+}
+
+test "blame outlasts a plain condemnation that's given at the same time" {
+  with_server(() => {
+    (id, reviewers) = (submit(sign_up("bo"), ["script"]), [admin(), clients.new_reviewer("rita")])
+    replies = simulate(only: [], () => tasks.map_index(2, i => {
+      send_verdict(reviewers[i], id, if i == 0 { blaming(["script"]) } else { condemning })
+    }))
+
+    expect replies[0].status() == 200 and replies[1].status() is 200 | 409
+    expect in_evidence(reviewers[0], id, "blamed_bundles") == 1
   })
 }

@@ -1,6 +1,6 @@
 import runtime
 import server/scenarios { anonymous, kill, start }
-import ./clients { blame, expect_scored, judge, listed_ids, log_in, undo_verdict }
+import ./clients { blame, expect_scored, listed_ids, log_in, undo_verdict }
 import ./main
 
 with scenarios
@@ -81,7 +81,7 @@ test "a saved condemnation covers all its files, and keeps their counts through 
     expect_scored(rae, [ann, dee], 90, "held")
     blame(rae, bo, ["script"])
     expect_scored(rae, [ann, dee], 0, "unreviewed")
-    judge(rae, bo, "condemned")
+    expect clients.send_verdict(rae, bo, clients.replacing(clients.condemning)).status() == 200
     expect_scored(rae, [ann, dee], 90, "held")
   })
 }
