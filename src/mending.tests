@@ -12,7 +12,7 @@ fn stored_paths() -> List<Text> {
 }
 
 // A number picks a place in the stored copy.
-type Damage = cut(u16) | change_byte(u16) | delete | delete_folder
+type Damage = cut(u32) | change_byte(u32) | extend | delete | delete_folder
 
 fn damage(path: Str, kind: Damage) {
   var stored = scenarios.read_file_bytes(path) else panic("there's no such copy")
@@ -22,6 +22,7 @@ fn damage(path: Str, kind: Damage) {
       stored[at % stored.size] ^= 1
       scenarios.write_file(path, stored)
     }
+    :extend => scenarios.write_file(path, concat([stored, "!"]))
     :delete => scenarios.remove_file(path)
     :delete_folder => scenarios.main_host().edit_disk(disk => {
       disk.files.retain((name, _) => not name.starts_with(blobs_folder))
@@ -84,4 +85,88 @@ test "a repeated upload mends its file, and releases nothing" {
       expect anonymous().get("/ads/{id}/files/0.js").status() == 404
     }
   })
+}
+
+// The two short ones have the same size, and the long one takes several reads.
+table Content  | text: Text {
+  empty        | ""
+  script       | "alert(1)"
+  other_script | "alert(2)"
+  picture      | "pixel".repeat(30_000)
+}
+
+type Person = ann | bo
+
+// An upload that a person has sent before is a repeat. A number picks one of the stored copies.
+type Step = upload(Person, [Content; 2]) | damage(u8, Damage) | swap(u8, u8) | crash
+type Steps = List<Step> where it.size <= 10
+
+data Sent { id: Text, owner: Person, contents: [Content; 2] }
+
+// Each of these files comes back from every bundle that has it.
+fn expect_all_whole(bundles: [Sent], wanted: [Content], people: [TestClient], rae: TestClient) {
+  for sent in bundles {
+    for i, content in sent.contents {
+      if wanted.has(content) {
+        expect_whole(people[Int(sent.owner)], rae, sent.id, "{i}.js", content.text)
+      }
+    }
+  }
+}
+
+fn swap_copies(one: Str, other: Str) {
+  contents = [one, other].map(path => scenarios.read_file_bytes(path) else panic("no such copy"))
+  scenarios.write_file(one, contents[1])
+  scenarios.write_file(other, contents[0])
+}
+
+// After the steps, every file is uploaded again, so all have to be whole and stored once.
+fn expect_uploads_come_back(steps: [Step]) {
+  opening: List<Step> = [:upload(:ann, [:empty, :script]), :upload(:ann, [:other_script, :picture])]
+  with_server(() => {
+    (people, rae) = (Person.all.map(person => sign_up(person.name)), admin())
+    var bundles = List<Sent>()
+    for step in opening + steps + opening {
+      paths = stored_paths()
+      match step {
+        :upload(owner, contents) => {
+          files = List.filled_by(contents.size, i => ("{i}.js", copy contents[i].text))
+          id = upload(people[Int(owner)], "{contents}", files).text_at("id")
+          bundles.push_unique(Sent { id, owner, contents })
+          expect_all_whole(bundles, contents, people, rae)
+          wait(5s)  // A copy that's no longer needed is deleted after the reply.
+        }
+        :damage(number, kind) => if not paths.is_empty() {
+          damage(paths[number % paths.size], kind)
+        }
+        :swap(one, other) => if not paths.is_empty() {
+          swap_copies(paths[one % paths.size], paths[other % paths.size])
+        }
+        :crash => {
+          kill()
+          start([])
+        }
+      }
+    }
+
+    expect_all_whole(bundles, Content.all, people, rae)
+    expect stored_paths().size == Content.all.size
+  })
+}
+
+test "whatever has happened to the stored copies, an upload comes back whole" (steps: Steps) {
+  set_time_limit(2m)
+  expect_uploads_come_back(steps)
+}
+
+test "each kind of damage to each kind of file is mended" {
+  set_time_limit(2m)
+  number = each(u8(0), 1, 2, 3)
+  kind = each(Damage.cut(0), Damage.cut(1), Damage.change_byte(0), Damage.extend, Damage.delete)
+  expect_uploads_come_back([:damage(number, kind)])
+}
+
+test "a copy that has become another file's is mended" {
+  set_time_limit(2m)
+  expect_uploads_come_back([:swap(each(u8(0), 1, 2), each(u8(1), 2, 3))])
 }
