@@ -13,7 +13,8 @@
    changes a standing condemnation's blame, and clearing one never raises it.
 6. Only reviewers give verdicts, trust files and see evidence. Other advertisers see nothing of mine
    but the ads that are served.
-7. What I uploaded comes back byte for byte, even after a crash, and identical files are stored once.
+7. What I upload comes back byte for byte, even after a crash, and even if a stored copy was damaged
+   before I sent it. Identical files are stored once.
 8. However many of one advertiser's bundles are cleared, they discount a file no more than one would.
 9. The advertisers who stand condemned with a file count as one between them. A condemnation that
    blames only other files isn't one with that file.
@@ -31,6 +32,8 @@
 - An upload is refused if a link couldn't reach one of its paths. So a path is UTF-8 with no
   backslash, control character or U+FFFD, and no part that's empty, `.` or `..`. Only its last part
   may have a semicolon, and not one that sets off a `.` or a `..`.
+- A stored copy that an upload can't read back, for whatever reason, counts as damaged. An upload that's
+  refused mends nothing, and one that would mend a file may be refused for the sender's quota.
 - An unreviewed ad runs unless it's held.
 - New evidence doesn't reopen a cleared bundle.
 - A dismissed reviewer's decisions stand. So does a verdict that an earlier release let someone give

@@ -100,8 +100,13 @@ An upload may have 200 files and 10 MiB, counting the form's own headers. An adv
 1 GiB, and list 100,000 files over all their bundles. A name may have 200 bytes, a path 255 and a
 reason 2,000.
 
+A file whose stored copy is damaged or missing gets 503. Any accepted upload of the same bytes, even a
+repeat, mends it for every bundle that has it, and it then counts against the quota of whoever mended it.
+Nothing looks for damage before a download or an upload meets it, and `/healthz` doesn't show it.
+
 That a file is stored isn't secret from someone who has the same bytes. Identical files have the same
-ETag, and an advertiser at their quota gets 201 for a stored file and 403 for a new one.
+ETag, an upload takes a little longer to read back a stored copy, and an advertiser at their quota gets
+201 for a stored file and 403 for a new one.
 
 ## What's checked
 
@@ -120,7 +125,8 @@ The numbers are those of the rules in NOTES.md. All the proofs have these limits
 - Nobody gives, changes or reverses a verdict on their own bundle (4).
 - Each verdict is on a stored bundle, and lists exactly its files (2).
 - The running counts of advertisers agree with the stored bundles and the standing verdicts (5, 8, 9).
-- A bundle belongs to whoever uploaded it, and the records of bundles and files never change (7).
+- A bundle belongs to whoever uploaded it, and its record never changes. A file's record is never
+  removed, and only ever names a copy that was saved with that digest (7).
 
 All but the running counts are also checked before each change is saved. None covers who's made a
 reviewer. That only admins do so is tested, and package.stet lets only src/accounts.stet set a role.
@@ -129,7 +135,8 @@ reviewer. That only admins do so is tested, and package.stet lets only src/accou
 - A form that's accepted gives one entry for each of its files, with that file's path, digest and size,
   and has no other part but its name. That a good form is accepted is only tested.
 - Each file that's saved has a record under its digest. If there's one already, the earlier copy is
-  kept, even if it's been damaged (see the bug in REVIEWS.md).
+  kept, unless it was found to be damaged, and then the upload's takes its place. Finding the damage is
+  only tested.
 - A retry gets only the caller's own bundle, with the same name and files.
 
 **Proved of the scoring:**
@@ -206,4 +213,5 @@ reviewer. That only admins do so is tested, and package.stet lets only src/accou
 - That no route's reply gives away another advertiser's held bundle, or how strong the evidence is.
   An advertiser does see each status, so uploading a file alone shows whether it's enough for a hold.
 - That files come back byte for byte and identical ones are stored once (7), and what survives races,
-  crashes, power losses and a failing or full disk.
+  crashes, power losses and a failing or full disk. Generated histories damage the stored copies between
+  uploads.

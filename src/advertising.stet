@@ -7,6 +7,7 @@ import server/http { Request, Response, SignedIn }
 import server/verbs { Verbs }
 import ./bundle { Bundle, Entry }
 import ./downloads
+import ./mending
 import ./paging { PageQuery }
 import ./quarantine { Status }
 import ./state { State, database }
@@ -50,12 +51,14 @@ fn find_own(state: State, viewer: Str, id: Str) -> Bundle {
 fn upload(caller: SignedIn<Text>, request: Request, form: multipart.Form) -> Response {
   sent = request.compute(() => upload_form.parse(form))
 
+  damaged = mending.damaged_copies(sent.entries)
+
   // Even a file that's already stored is written, and then dropped. Skipping it would be faster,
   // and so would tell the caller that someone else has uploaded it.
   contents = form.files.map(file => file.content[..])
   folder = database.upload_folder()
   attachments.create_many(caller, caller.id, folder, contents, database, (state, tx, files) => {
-    state.catalog.add_files(files)
+    state.catalog.add_files(files, damaged)
     added = state.catalog.add_bundle(edit tx, sent.name, sent.entries)
     http.json_of(if added.is_new { 201 } else { 200 }, own_bundle(state, added.id, added.bundle))
   })

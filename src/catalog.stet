@@ -89,26 +89,28 @@ pub fn Catalog.advertisers_with(self, digest: Digest) -> Int {
   @uploaders.count_under(digest)
 }
 
-// If the same content is already stored, no row takes this copy, so the library deletes it.
-pub fn Catalog.add_files(edit self, sent: [attachments.File]) {
+// If the same content is already stored, that copy is kept unless it's among the `damaged`. The
+// library deletes whichever one no row holds.
+pub fn Catalog.add_files(edit self, sent: [attachments.File], damaged: [attachments.File] = []) {
   claim identical(self, Catalog { ..old self, files: @files })
     and @files.has_same_origin(old @files)
   claim every digest: Digest {
-    if (old @files).row(digest) is some(stored) {
-      identical(@files.row(digest), some(stored))
-    } else if @files.row(digest) is some(added) {
-      added.sha256 == digest
+    if sent.any(file => file.sha256 == digest) and (old self).needs_copy(digest, damaged) {
+      @files.row(digest) is some(added) and added.sha256 == digest and sent.has(added)
+    } else {
+      identical(@files.row(digest), (old @files).row(digest))
     }
-  }
-
-  claim every digest: Digest {
-    if sent.any(file => file.sha256 == digest) { @files.row(digest) is not none }
   }
 
   for file in sent {
     digest = Digest(file.sha256)
-    if not @files.has(digest) { @files.insert(digest, file) }
+    is_kept = @files.get(digest) is some(stored) and not damaged.has(stored)
+    if not is_kept { @files.put(digest, file) }
   }
+}
+
+spec fn Catalog.needs_copy(self, digest: Digest, damaged: [attachments.File]) -> Bool {
+  if @files.row(digest) is some(stored) { damaged.has(stored) } else { true }
 }
 
 pub data Added { id: Text, bundle: Bundle, is_new: Bool }
@@ -146,7 +148,7 @@ pub fn Catalog.add_bundle(edit self, edit tx: Tx, name: Name, entries: [Entry]) 
 }
 
 // Which of the catalog's rules a change keeps. `State.rules` names and enforces each one.
-pub data RulesKept { bundles_fixed: Bool, own_bundles: Bool, files_stored: Bool, files_fixed: Bool }
+pub data RulesKept { bundles_fixed: Bool, own_bundles: Bool, files_stored: Bool, files_kept: Bool }
 
 pub inline fn Catalog.rules_kept(self, before: Catalog, tx: Tx) -> RulesKept {
   // A new table won't compile until it's listed here. `is_valid` covers `uploaders`.
@@ -164,8 +166,8 @@ pub inline fn Catalog.rules_kept(self, before: Catalog, tx: Tx) -> RulesKept {
       row => row.entries,
       entries => { entries.all(entry => files.has(entry.digest)) },
     ),
-    files_fixed: files.all_changes(before.files, (digest, was, now) => {
-      was is none and now is some(file) and file.sha256 == digest
+    files_kept: files.all_changes(before.files, (digest, _, now) => {
+      now is some(file) and file.sha256 == digest
     }),
   }
 }

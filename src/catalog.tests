@@ -43,10 +43,11 @@ test "a bundle's files are stored" {
   })
 }
 
-test "a file is stored under its digest, and never changes" {
+test "a file is stored under its digest, and never removed" {
   other = attachments.fake_file("other")
   expect is_allowed("bo", (catalog, _) => catalog.add_files([other]))
   expect not is_allowed("ann", (catalog, _) => catalog.files.put(entry("new").digest, other))
+  expect not is_allowed("ann", (catalog, _) => catalog.files.put(entry("script").digest, other))
   expect not is_allowed("ann", (catalog, _) => catalog.files.remove(entry("script").digest))
 }
 

@@ -1,4 +1,5 @@
-import server/scenarios { TestClient, anonymous, count_files_containing, kill, start, wait }
+import tasks
+import server/scenarios { TestClient, anonymous, kill, start, wait }
 import ./clients { admin, sign_up, submit, upload, with_server }
 
 with scenarios
@@ -169,4 +170,47 @@ test "each kind of damage to each kind of file is mended" {
 test "a copy that has become another file's is mended" {
   set_time_limit(2m)
   expect_uploads_come_back([:swap(each(u8(0), 1, 2), each(u8(1), 2, 3))])
+}
+
+test "a whole copy is left alone, so it stays on its first uploader's quota" {
+  with_server(() => {
+    (ann, bo) = (sign_up("ann"), sign_up("bo"))
+    files = Content.all.map(content => ("{content.name}.js", copy content.text))
+    expect upload(ann, "sale", files).status() == 201
+    (paths, rows) = (stored_paths(), scenarios.stored_rows("catalog.files"))
+    expect upload(bo, "sale", files).status() == 201 and upload(ann, "sale", files).status() == 200
+    wait(1m)
+    expect stored_paths() == paths and scenarios.stored_rows("catalog.files") == rows
+  })
+}
+
+test "uploads that mend a file at the same time leave one whole copy" {
+  with_server(() => {
+    (people, rae) = ([sign_up("ann"), sign_up("bo")], admin())
+    _ = submit(people[0], ["script"])
+    damage(stored_paths()[0], :change_byte(0))
+    replies = simulate(only: [], () => tasks.map_index(2, i => {
+      upload(people[i], "twins", [("a.js", "script"), ("b.js", "script")])
+    }))
+
+    wait(1m)
+    expect stored_paths().size == 1
+    for i, reply in replies {
+      expect_whole(people[i], rae, reply.text_at("id"), "b.js", "script")
+    }
+  })
+}
+
+test "whatever fails while a copy is mended, an accepted upload comes back" {
+  with_server(() => {
+    (ann, bo, rae) = (sign_up("ann"), sign_up("bo"), admin())
+    hers = submit(ann, ["script"])
+    damage(stored_paths()[0], :change_byte(0))
+    first = simulate(() => upload(bo, "sale", [("a.js", "script")]))
+    if first.end is :status(201) { expect_whole(ann, rae, hers, "0.js", "script") }
+
+    his = upload(bo, "sale", [("a.js", "script")]).text_at("id")
+    expect_whole(bo, rae, his, "a.js", "script")
+    expect_whole(ann, rae, hers, "0.js", "script")
+  })
 }

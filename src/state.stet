@@ -44,9 +44,9 @@ pub State is saved_state.Stored {
     // This one isn't proved, since it needs the library's digest of a file to agree with ours.
     tx.guard_rule("a bundle's files are stored", uploads.files_stored)
 
-    files_fixed =
-      tx.keeps_rule("a file is stored under its digest, and never changes", uploads.files_fixed)
-    proved require files_fixed
+    files_kept =
+      tx.keeps_rule("a file is stored under its digest, and never removed", uploads.files_kept)
+    proved require files_kept
 
     decided = after.decisions.rules_kept(before.decisions, after.catalog, tx)
     by_reviewer = tx.keeps_rule("only reviewers make decisions", decided.by_reviewer)
