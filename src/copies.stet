@@ -88,7 +88,10 @@ fn condemn_copies(edit state: State, tx: Tx, digest: Digest, reason: Reason) -> 
   // Such a file holds every bundle that has it and no verdict, so none of them needs scoring.
   copies = find_copies(state, tx.user_id, digest)
   ids = copies.first_items(max_per_call)
-  for id in ids {
+  for at, id in ids {
+    // None has a verdict yet, so there's no blame to drop.
+    invariant every i in at..ids.size { state.decisions.verdicts.row(ids[i]) is none }
+
     state.decisions.judge(tx, state.catalog, id, :condemned, reason, [digest])
   }
 
