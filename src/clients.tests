@@ -18,10 +18,20 @@ pub fn log_in(name: Str) -> TestClient { enter("/login", name) }
 
 pub fn admin() -> TestClient { log_in("chief") }
 
+pub fn id_of(name: Str) -> Text {
+  anonymous().post("/login", "name={name}&password={name}+password", :form).text_at("id")
+}
+
+pub fn role_path(name: Str) -> Text { "/reviewers/{id_of(name)}" }
+
 pub fn new_reviewer(name: Str) -> TestClient {
-  id = anonymous().post("/join", "name={name}&password={name}+password", :form).text_at("id")
-  expect admin().put("/reviewers/{id}", "").status() == 204
-  log_in(name)
+  reviewer = sign_up(name)
+  expect admin().put(role_path(name), "").status() == 204
+  reviewer
+}
+
+pub fn start_with_admin(name: Str) {
+  scenarios.start(["ADMIN_NAME={name}", "ADMIN_PASSWORD={name} password"])
 }
 
 // Each file is a path and its content.

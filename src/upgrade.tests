@@ -1,6 +1,6 @@
 import runtime
 import server/scenarios { anonymous, kill, start }
-import ./clients { blame, expect_scored, listed_ids, log_in, undo_verdict }
+import ./clients { blame, expect_scored, listed_ids, log_in, role_path, undo_verdict }
 import ./main
 
 with scenarios
@@ -83,5 +83,24 @@ test "a saved condemnation covers all its files, and keeps their counts through 
     expect_scored(rae, [ann, dee], 0, "unreviewed")
     expect clients.send_verdict(rae, bo, clients.replacing(clients.condemning)).status() == 200
     expect_scored(rae, [ann, dee], 90, "held")
+  })
+}
+
+// The last release in which all admins were equal wrote this. It has the admins Chief and Deputy.
+const before_seniority: [u8] = embed "before-seniority.journal"
+
+test "saved admins stay equals, and a new one outranks them" {
+  with_old_data(before_seniority, () => {
+    clients.start_with_admin("third")
+    (chief, deputy, third) = (log_in("chief"), log_in("deputy"), log_in("third"))
+    for name in ["chief", "deputy", "third"] {
+      for caller in [chief, deputy] { expect caller.delete(role_path(name)).status() == 403 }
+    }
+
+    expect third.delete(role_path("chief")).status() == 204
+    expect third.put(role_path("deputy"), "").status() == 204
+    expect chief.get("/review/queue").status() == 403
+    expect deputy.get("/review/queue").status() == 200
+    expect deputy.put(role_path("chief"), "").status() == 403
   })
 }
