@@ -53,3 +53,83 @@ test "only an admin sees who the reviewers are" {
     for caller in [rita, ann] { expect caller.get(path).status() == 403 }
   })
 }
+
+type Person = chief | deputy | third | rita
+type Standing = advertiser | reviewer | admin
+type Step = start(Person) | appoint(by: Person, Person) | dismiss(by: Person, Person)
+type Steps = List<Step> where it.size <= 12
+
+data Account { person: Person, id: Text, client: TestClient, standing: Standing }
+
+// A plain model of the roles. The accounts are in the order that they were added.
+data Accounts { all: List<Account> = [] }
+
+fn Accounts.add(edit self, person: Person, standing: Standing) {
+  name = person.name
+  @all.push(Account { person, id: id_of(name), client: clients.log_in(name), standing })
+}
+
+fn Accounts.find(self, person: Person) -> Size? { @all.find_where(it => it.person == person) }
+
+fn Accounts.set_standing(edit self, by: Person, person: Person, standing: Standing) {
+  (caller, target) = (@find(by) else return, @find(person) else return)
+  is_allowed =
+    @all[caller].standing is :admin and (@all[target].standing is not :admin or target < caller)
+  method = if standing is :reviewer { "PUT" } else { "DELETE" }
+  reply = @all[caller].client.call(method, "/reviewers/{@all[target].id}", "")
+  expect reply.status() == if is_allowed { 204 } else { 403 }
+  if is_allowed { @all[target].standing = standing }
+}
+
+fn Accounts.act(edit self, step: Step) {
+  match step {
+    :start(person) => {
+      scenarios.kill()
+      start_with_admin(person.name)
+      if @find(person) is none { @add(person, :admin) }
+    }
+    :appoint(by, person) => @set_standing(by, person, :reviewer)
+    :dismiss(by, person) => @set_standing(by, person, :advertiser)
+  }
+}
+
+fn Accounts.expect_same_access(self) {
+  staff = @all
+    .filter(it => it.standing is not :advertiser)
+    .map(it => Listed { id: it.id, name: it.person.name, admin: it.standing is :admin })
+  for account in @all {
+    expect account.client.get("/review/queue").status()
+      == if account.standing is :advertiser { 403 } else { 200 }
+    if account.standing is :admin {
+      for limit in 1..=3 { expect all_listed(account.client, limit) == staff }
+    } else {
+      expect account.client.get("/reviewers").status() == 403
+    }
+  }
+}
+
+fn expect_agreement(steps: [Step]) {
+  with_server(() => {
+    var accounts = Accounts {}
+    _ = sign_up("rita")
+    accounts.add(:chief, :admin)
+    accounts.add(:rita, :advertiser)
+    for step in steps { accounts.act(step) }
+    accounts.expect_same_access()
+  })
+}
+
+const three_admins: List<Step> = [:start(:deputy), :start(:third)]
+
+test "only a later admin takes away an admin's role, and no start gives it back" (steps: Steps) {
+  set_time_limit(2m)
+  expect_agreement(steps)
+  expect_agreement(three_admins + steps)
+}
+
+test "among three admins and an advertiser, each may change just the roles that the model says" {
+  set_time_limit(2m)
+  (by, person) = (each(Person.all), each(Person.all))
+  change = each(Step.appoint(by: by, person), Step.dismiss(by: by, person))
+  expect_agreement(three_admins + [change, :start(person)])
+}
