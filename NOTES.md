@@ -26,6 +26,7 @@
 15. One call's verdicts are saved all together or not at all, even in a crash.
 16. Condemning a file's copies passes over the caller's own, and `remaining` doesn't count them.
 17. Condemning a bundle never stops a file being blamed, unless the reviewer says `replace`.
+18. Only a later admin can take away an admin's role, and a restart doesn't give it back.
 
 ## Other rules
 - Bundles and accounts can't be edited or deleted, since any bundle may be needed as evidence.
@@ -36,8 +37,9 @@
   refused mends nothing, and one that would mend a file may be refused for the sender's quota.
 - An unreviewed ad runs unless it's held.
 - New evidence doesn't reopen a cleared bundle.
-- A dismissed reviewer's decisions stand. So does a verdict that an earlier release let someone give
-  on their own bundle, until another reviewer changes it.
+- A dismissed reviewer or admin is an advertiser, with the same password and sessions. Their decisions
+  and appointments stand. So does a verdict that an earlier release let someone give on their own
+  bundle, until another reviewer changes it.
 - A repeated ruling that's accepted replaces the reason, reviewer and blame, but keeps the counts of
   advertisers, for all of the bundle's files. Reversing it and giving it again counts them afresh. Only
   the standing verdict is kept.

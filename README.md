@@ -39,6 +39,15 @@ settings create the first reviewer, who can appoint others. In another shell:
     curl -X DELETE $url/review/bundles/$id/verdict --oauth2-bearer $chief
     curl $url/ads/$copy/files/js/shoes.js
 
+**To retire an admin whose password has leaked,** add another, since a password can't be changed:
+1. Restart with a new `ADMIN_NAME` and `ADMIN_PASSWORD`. The name has to be one that nobody has had, or
+   no admin is added. The new admin outranks all the earlier ones.
+2. Log in as the new admin, find the old one's `id` at `GET /reviewers`, and send
+   `DELETE /reviewers/ID`. Their password and tokens then only give an advertiser's access, and no
+   restart gives the role back.
+3. Dismiss anyone on that list whom you didn't appoint. Decisions that were made meanwhile still stand,
+   so look through `/review/bundles?status=cleared`, `status=condemned` and `/review/trusted`.
+
 **Restrict who can reach `/join`,** as with a proxy, since anyone who can may open an account. Enough
 accounts can slow the queue, previews and the condemning of copies, fill the memory and then stop
 verdicts.
@@ -88,7 +97,8 @@ it, and cleared ads from three advertisers are enough to stop it doing so alone.
 | | `GET /review/files/:digest`, `GET /review/trusted` | One file's weight, or the trusted files |
 | | `POST /review/files/:digest/condemn` | Given `{}` or a `reason`, condemns the oldest 200 held bundles that have this file, each by an ordinary verdict that blames just that file. Returns those `bundles`, and how many are `remaining` for further calls. The caller's own stay held, and aren't counted. It's 409 unless a standing condemnation blames the file and it isn't trusted |
 | | `PUT`, `DELETE /review/trusted/:digest` | Trusts a file, given `{}` or a `reason`, or stops trusting it |
-| Admin | `PUT`, `DELETE /reviewers/:id` | Appoints or dismisses a reviewer |
+| Admin | `GET /reviewers` | The `reviewers` and admins, oldest account first, each with an `id`, a `name` and whether they're an `admin` |
+| | `PUT`, `DELETE /reviewers/:id` | Makes someone a plain reviewer, or dismisses them. It's 403 for oneself or a later admin. Admins who were saved before they had ranks are equals, and get 403 for each other |
 
 Lists take a `limit` of up to 200, and `from`, which is the previous page's `next`. Go on until
 there's no `next`, since a page may be short, and with `status=held` or `status=unreviewed` even empty.
@@ -130,6 +140,8 @@ The numbers are those of the rules in NOTES.md. All the proofs have these limits
 
 All but the running counts are also checked before each change is saved. None covers who's made a
 reviewer. That only admins do so is tested, and package.stet lets only src/accounts.stet set a role.
+A new admin's role is proved to be above all those that were found at the start. The rest of rule 18
+is only tested, against a model of the roles.
 
 **Proved of an upload (7):**
 - A form that's accepted gives one entry for each of its files, with that file's path, digest and size,

@@ -133,3 +133,20 @@ test "among three admins and an advertiser, each may change just the roles that 
   change = each(Step.appoint(by: by, person), Step.dismiss(by: by, person))
   expect_agreement(three_admins + [change, :start(person)])
 }
+
+test "the reviewers' pages skip and repeat nobody, wherever a scan of the members ends" {
+  set_time_limit(2m)
+  with_server(() => {
+    // With Chief, the first of these reviewers is a scan's last member, and the second the next's
+    // first.
+    for i in 0..members_per_scan - 2 {
+      if i % 500 == 499 { scenarios.wait(1h) }  // Sign-ups are limited by the hour.
+      _ = sign_up("shop{i}")
+    }
+
+    names: List<Text> = ["rita", "sam", "tom"]
+    for name in names { _ = new_reviewer(name) }
+    staff = [listed("chief", true)] + names.map(name => listed(name, false))
+    for limit in 1..=5 { expect all_listed(admin(), limit) == staff }
+  })
+}

@@ -52,7 +52,7 @@ pub fn main() {
   http_config.validate(host)
   with saved_state.Store = database.open() {
     upgrade.tally_old_verdicts()
-    members.add_admin_from_env("ADMIN_NAME", "ADMIN_PASSWORD", database, role: roles.admin)
+    accounts.add_admin_from_env()
 
     // Up to four cores serve requests. They share what's provided above, and each has its own
     // copy of anything that's created inside this call.

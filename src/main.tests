@@ -28,6 +28,7 @@ fn set_up_customer(name: Str) -> Customer {
   _ = clients.condemn_copies_of(admin(), "trick of {name}")
   former = anonymous().post("/join", "name=former_{name}&password=former+password", :form)
   _ = admin().put("/reviewers/{former.text_at("id")}", "")
+  _ = admin().get("/reviewers")
   _ = admin().delete("/reviewers/{former.text_at("id")}")
   Customer {
     people: [owner],
