@@ -2,14 +2,12 @@
 import codec
 import exec
 import json { Json }
-import multipart
 import settings
 import sha256
 import unix
 import web
+import ./built_server { enter, start }
 
-data Login is Json { name: Text, password: Text }
-data Session is Json { token: Text }
 data Bundle is Json { id: Text, status: Text }
 data Suspect is Json { id: Text, score: Int }
 data Queue is Json { bundles: List<Suspect> }
@@ -18,42 +16,12 @@ data Preview is Json { would_release: Queue }
 const file_count = 200
 const file_size = 51_900  // With the form's headers, that's just under 10 MiB in all.
 
-// Starts the server, and waits until it says that it's ready.
-fn start() -> exec.Child {
-  program = settings.program("PROGRAM") else panic("PROGRAM isn't set")
-  admin: List<exec.EnvVar> = [
-    exec.EnvVar { name: "ADMIN_NAME", value: "chief" },
-    exec.EnvVar { name: "ADMIN_PASSWORD", value: "a long password" },
-  ]
-  options = exec.Start {
-    settings: admin,
-    output: :pipe,
-    error: :inherit,
-    overrides: exec.any_environment(),
-  }
-
-  :started(server) = exec.start(program, options) else panic("the server didn't start")
-  if Exec.stream(server, :output)?.next() is none { panic("the server didn't start") }
-  server
-}
-
-fn enter(url: Url, path: Url, name: Str) -> web.Client {
-  var client = web.Client { site: web.site(url) }
-  login = Login { name, password: "a long password" }
-  token = client.post_json<Session>(path, json.encode(login)).token
-  client.auth = web.bearer_from_secret(copy token, url)
-  client
-}
-
 fn path_of(number: Int) -> Text { "{number}.js".pad_start(255, 'a') }
 fn content_of(number: Int) -> Text { number.zero_pad(3).repeat(file_size / 3) }
 
 fn upload_largest(client: web.Client) -> Bundle {
   files = List.filled_by(file_count, number => (path_of(number), content_of(number)))
-  var parts: List<multipart.Part> = [:field("name", "largest")]
-  for (path, content) in files { parts.push(:file("file", path, "", content.bytes)) }
-  form = multipart.encode(parts)
-  json.decode<Bundle>(client.post("/bundles", :bytes(form.content_type, form.body)).body)
+  built_server.upload(client, "largest", files).parse_json<Bundle>()
 }
 
 fn main() {
