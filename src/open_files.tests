@@ -1,0 +1,48 @@
+import tasks
+import unix { FakeProcess, Process }
+import server/scenarios
+import ./clients { sign_up, upload, with_server }
+
+with scenarios,
+  Process = FakeProcess { limits: Map.of_pairs([(unix.Resource.files, (1_024, 1_024))]) }
+
+type Person = ann | bo | cy
+type FileCount = Int where 1 <= it <= 200
+data Sending { by: Person, files: FileCount, is_stored: Bool = false }
+type Crowd = List<Sending> where it.size <= 6
+
+fn files_of(sending: Sending, number: Int) -> List<(Text, Text)> {
+  source = if sending.is_stored { 0 } else { number + 1 }
+  List.filled_by(sending.files, i => ("{i}.js", "{source} {i}"))
+}
+
+fn open_count() -> Int { scenarios.main_host().edit_disk(disk => disk.open_count()) }
+
+// Sends all of these at once. The simulated disk has no limit, so this counts what's open on it.
+fn expect_half_left_free(crowd: [Sending]) {
+  with_server(() => {
+    people = Person.all.map(person => sign_up(person.name))
+    stored = files_of(Sending { by: :ann, files: 200, is_stored: true }, 0)
+    expect upload(people[0], "stored", stored).status() == 201
+    scenarios.set_disk_fault(:slow(2ms), optional: true)
+    replies = tasks.cancel_when(
+      () => tasks.map_index(crowd.size, i => {
+        upload(people[Int(crowd[i].by)], "ad {i}", files_of(crowd[i], i))
+      }),
+      () => while tasks.sleep(1ms) is :woke { expect open_count() <= 512 },
+    )
+
+    expect replies.all(reply => reply.status() == 201)
+  })
+}
+
+test "any few uploads at once all succeed, and leave half of the open files free" (crowd: Crowd) {
+  set_time_limit(2m)
+  expect_half_left_free(crowd)
+}
+
+test "so do uploads of each size, whether or not their files are stored already" {
+  set_time_limit(2m)
+  (files, is_stored) = (each(FileCount(67), 100, 101, 200), each(false, true))
+  expect_half_left_free(Person.all.flat_map(by => List.filled(2, Sending { by, files, is_stored })))
+}
