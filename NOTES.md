@@ -27,6 +27,7 @@
 16. Condemning a file's copies passes over the caller's own, and `remaining` doesn't count them.
 17. Condemning a bundle never stops a file being blamed, unless the reviewer says `replace`.
 18. Only a later admin can take away an admin's role, and a restart doesn't give it back.
+19. With the open files that README.md asks for, uploads never stop downloads or verdicts.
 
 ## Other rules
 - Bundles and accounts can't be edited or deleted, since any bundle may be needed as evidence.
@@ -54,6 +55,8 @@
   there's no verdict changes nothing, and succeeds unless the bundle is one's own.
 - On a full disk, a large call to condemn copies gets 507. It stops no ad, so it isn't given the room
   that's kept for verdicts that do.
+- An upload that would have to wait gets 503 at once if the line is full, or if its advertiser has half
+  of the places. With 1,024 open files there are about 30, and with 20,000 up to 256.
 - A file can be trusted before anyone has uploaded it.
 - A download that began before a hold runs to its end.
 - A decision can reorder the queue, so a bundle may repeat or be skipped between its pages.

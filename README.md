@@ -39,6 +39,11 @@ settings create the first reviewer, who can appoint others. In another shell:
     curl -X DELETE $url/review/bundles/$id/verdict --oauth2-bearer $chief
     curl $url/ads/$copy/files/js/shoes.js
 
+**It needs a hard limit of at least 1,024 open files** (`ulimit -Hn`). It then saves 200 uploaded files
+at a time, which is one of the largest bundles, and keeps up to 407 connections. From 3,200 up, uploads
+get an eighth of the limit, at two for each file, and connections three quarters. Other uploads wait
+their turn. After 20 s, or if too many are waiting, one gets 503 with `Retry-After` and saves nothing.
+
 **To retire an admin whose password has leaked,** add another, since a password can't be changed:
 1. Restart with a new `ADMIN_NAME` and `ADMIN_PASSWORD`. The name has to be one that nobody has had, or
    no admin is added. The new admin outranks all the earlier ones.
@@ -224,6 +229,8 @@ is only tested, against a model of the roles.
   compared with the reviewers' and `/ads` routes on generated histories, with up to 12 advertisers.
 - That no route's reply gives away another advertiser's held bundle, or how strong the evidence is.
   An advertiser does see each status, so uploading a file alone shows whether it's enough for a hold.
+- That uploads keep to their share of the open files, and leave downloads and verdicts running (19). A
+  script tries the built server with a limit of 1,024.
 - That files come back byte for byte and identical ones are stored once (7), and what survives races,
   crashes, power losses and a failing or full disk. Generated histories damage the stored copies between
   uploads.

@@ -8,10 +8,11 @@ import server/verbs { Verbs }
 import ./bundle { Bundle, Entry }
 import ./downloads
 import ./mending
+import ./open_files
 import ./paging { PageQuery }
 import ./quarantine { Status }
 import ./state { State, database }
-import ./upload_form
+import ./upload_form { Upload }
 
 const max_upload_bytes = 10 << 20
 
@@ -50,12 +51,15 @@ fn find_own(state: State, viewer: Str, id: Str) -> Bundle {
 
 fn upload(caller: SignedIn<Text>, request: Request, form: multipart.Form) -> Response {
   sent = request.compute(() => upload_form.parse(form))
+  contents = form.files.map(file => file.content[..])
+  open_files.in_turn(caller.id, contents.size, () => save(caller, sent, contents))
+}
 
+fn save(caller: SignedIn<Text>, sent: Upload, contents: [[u8]]) -> Response {
   damaged = mending.damaged_copies(sent.entries)
 
   // Even a file that's already stored is written, and then dropped. Skipping it would be faster,
   // and so would tell the caller that someone else has uploaded it.
-  contents = form.files.map(file => file.content[..])
   folder = database.upload_folder()
   attachments.create_many(caller, caller.id, folder, contents, database, (state, tx, files) => {
     state.catalog.add_files(files, damaged)

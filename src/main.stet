@@ -9,9 +9,11 @@ import server/config
 import server/http
 import server/members
 import server/saved_state
+import server/slots
 import ./accounts
 import ./advertising
 import ./copies
+import ./open_files
 import ./previewing
 import ./privacy
 import ./queue
@@ -44,13 +46,14 @@ pub fn main() {
 
   http_config = http.Config {
     max_body: 65_536,
+    max_connections: open_files.max_connections(open_files.limit()),
     staff_role: roles.reviewer,
     logged_params: ["id", "digest"],  // The log shows these for each write.
   }
 
   // Check the settings first, since opening the data may upgrade it, and that can't be undone.
   http_config.validate(host)
-  with saved_state.Store = database.open() {
+  with saved_state.Store = database.open(), slots.Slots = slots.SlotTable.new() {
     upgrade.tally_old_verdicts()
     accounts.add_admin_from_env()
 
