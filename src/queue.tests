@@ -1,5 +1,5 @@
 import tasks
-import server/scenarios
+import server/scenarios { TestClient }
 import ./clients { admin, judge, listed_ids, sign_up, submit, with_server }
 import ./fixtures { add_bundle, reviewer_tx }
 
@@ -38,6 +38,34 @@ test "a widespread file is too weak to hold a bundle, but reviewers can still fi
     judge(rae, ids[0], "condemned")
     expect listed_ids(rae, "/review/queue?") == []
     expect listed_ids(rae, "/review/queue?min_score=1") == ids[1..]
+  })
+}
+
+fn first_page(reviewer: TestClient, query: Str) -> Summaries {
+  json.decode<Summaries>(reviewer.get("/review/bundles?{query}").body)
+}
+
+test "a cleared ad that runs with a blamed script is found by that file" {
+  with_server(() => {
+    (bo, rae) = (sign_up("bo"), admin())
+    ann = submit(sign_up("ann"), ["script"])
+    logos = List.filled_by(205, i => clients.upload(bo, "{i}", [("a.png", "logo")]).text_at("id"))
+    (cy, dee) = (submit(sign_up("cy"), ["script", "script"]), submit(sign_up("dee"), ["script"]))
+    for id in [ann] + logos { judge(rae, id, "cleared") }
+    clients.blame(rae, dee, ["script"])
+
+    script = "file={bundle.digest_of("script")}"
+    cleared = first_page(rae, "{script}&status=cleared")
+    expect cleared.bundles.map(it => (it.id, it.score)) == [(ann, 100)] and cleared.next is none
+    clients.expect_scored(rae, [ann], 100, "cleared")
+
+    expect first_page(rae, script).bundles.map(it => it.id) == [dee, cy, ann]
+    expect listed_ids(rae, "/review/bundles?{script}&limit=1") == [dee, cy, ann]
+    expect listed_ids(rae, "/review/bundles?{script}&status=held") == [cy]
+    expect rae.get("/review/bundles?file={bundle.digest_of("unknown")}").body == `{"bundles":[]}`
+    for malformed in ["zz", "", bundle.digest_of("script").upper_ascii()] {
+      expect rae.get("/review/bundles?file={malformed}").status() == 400
+    }
   })
 }
 
