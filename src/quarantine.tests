@@ -344,6 +344,15 @@ fn Model.expect_same_lists(self, reviewer: TestClient) {
     expect listed_ids(reviewer, "/review/bundles?status={wanted}&limit=5")
       == ids_where(@ads.reversed(), ad => @status(ad) == wanted)
   }
+
+  // Every bundle with a file can be found by it, whatever its status and whatever is blamed.
+  for file in File.all {
+    having = @ads.reversed().filter(ad => ad.files.has(file))
+    for wanted in ["", "unreviewed", "held", "cleared", "condemned"] {
+      expect listed_ids(reviewer, "/review/bundles?file={file.digest()}&status={wanted}&limit=5")
+        == ids_where(having, ad => wanted == "" or @status(ad) == wanted)
+    }
+  }
 }
 
 // Takes the opening actions, and then compares the server with the model after each of the others.
