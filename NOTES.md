@@ -59,4 +59,5 @@
   of the places. With 1,024 open files there are about 30, and with 20,000 up to 256.
 - A file can be trusted before anyone has uploaded it.
 - A download that began before a hold runs to its end.
+- An empty `file=` is a malformed digest, so that a slip can't list every bundle as having a file.
 - A decision can reorder the queue, so a bundle may repeat or be skipped between its pages.

@@ -95,7 +95,7 @@ it, and cleared ads from three advertisers are enough to stop it doing so alone.
 | | `GET /bundles`, `GET /bundles/:id`, `GET /bundles/:id/files/PATH` | Their own bundles and statuses, without evidence |
 | | `POST /logout` | Ends the session |
 | Reviewer | `GET /review/queue` | The held bundles, highest score first. `min_score=1` adds weaker matches, and `related_to=ID` keeps those that share a weighted file with that bundle |
-| | `GET /review/bundles` | All bundles, newest first, or those with a `status` |
+| | `GET /review/bundles` | All bundles, newest first. `status` keeps those with that status, and `file=DIGEST` those that have that file. So `status=cleared&file=DIGEST` finds the cleared ads that run with a blamed file |
 | | `GET /review/bundles/:id`, `GET /review/bundles/:id/files/PATH` | A bundle with its evidence: each file that counts, why it weighs what it does, and up to ten condemned `sources`, starting with its `blamed_bundles`. It also has the verdict's `blame`, if any, and how many `advertisers` have each of its `files` now |
 | | `PUT`, `DELETE /review/bundles/:id/verdict` | Gives or reverses a verdict: a `ruling` of `condemned` or `cleared`, an optional `reason`, and for a condemnation an optional `blame`. Blame that's empty or isn't the bundle's gets 400. It's 403 on one's own bundle. A condemnation that would drop a file from the bundle's standing blame gets 409, unless it has `"replace": true` |
 | | `POST /review/bundles/:id/preview` | Takes a verdict's body, whose `ruling` may also be `reversed`, refuses what that would, and changes nothing. Returns the `status` that this bundle would have, and the others that it `would_hold` and `would_release`. Each has their `count`, their number of `advertisers` and the oldest 200 `bundles` |
@@ -217,7 +217,8 @@ is only tested, against a model of the roles.
 - That serving an ad doesn't visit the judged bundles that share its files, or blame them.
 - That staff means reviewers and admins, and that every path that's accepted can be downloaded.
 - That a page of `/review/bundles` fits in a request's CPU time, among a thousand large bundles.
-  The queue has no such bound, and takes longer the more bundles have a condemned file.
+  The queue has no such bound, and takes longer the more bundles have a condemned file. Nor has a
+  `file`'s list of cleared or condemned bundles, which may pass over all the others that have it.
 - That a preview answers when 10,000 bundles share a file. It runs the queue's search twice, so it
   slows as the queue does.
 - A preview's `status`, counts, order and scores, and that its refusals have the verdict's codes (12).

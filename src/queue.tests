@@ -82,11 +82,17 @@ test "a cleared bundle is found among 2,000 large ones, in the time that a reque
   })
 
   expect page.bundles.map(listed => listed.id) == [id]
+
+  // Nor do the others cost a page when it's found by its file.
+  for status in [none, some(Status.cleared)] {
+    by_file = bundles_page(state, BundleQuery { status, file: bundle.digest_of("shoes") })
+    expect by_file.bundles == page.bundles and by_file.next is none
+  }
 }
 
 // Returns the ids on all the pages of a list. Each page gets the time that a request does.
-fn ids_listed_in_time(state: State, status: Status?) -> List<Text> {
-  var ids = List<Text>(), query = BundleQuery { status }
+fn ids_listed_in_time(state: State, status: Status?, file: Digest?? = none) -> List<Text> {
+  var ids = List<Text>(), query = BundleQuery { status, file }
   loop {
     limits = tasks.Limits { cpu: :total(250ms) }
     page = tasks.isolated(limits: limits, () => bundles_page(state, query))
@@ -117,5 +123,14 @@ test "every list of bundles is whole and on time, whatever crowd it has to pass"
   expect ids_listed_in_time(state, none) == added.map(it => it.0)
   for wanted in Status.all {
     expect ids_listed_in_time(state, wanted) == added.filter(it => it.1 == wanted).map(it => it.0)
+  }
+
+  // The held and condemned bundles have this file, and the others don't.
+  trick = bundle.digest_of("trick 0")
+  stopped = added.filter(it => not it.1.is_served)
+  expect ids_listed_in_time(state, none, trick) == stopped.map(it => it.0)
+  for wanted in Status.all {
+    expect ids_listed_in_time(state, wanted, trick)
+      == stopped.filter(it => it.1 == wanted).map(it => it.0)
   }
 }
