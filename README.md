@@ -55,7 +55,7 @@ their turn. After 20 s, or if too many are waiting, one gets 503 with `Retry-Aft
 
 **Restrict who can reach `/join`,** as with a proxy, since anyone who can may open an account. Enough
 accounts can slow the queue, previews and the condemning of copies, fill the memory and then stop
-verdicts.
+verdicts. The proxy has to decode the path first, since `/%6aoin` opens an account too.
 
 The first start on an earlier release's data adds its verdicts to the counts of advertisers, and that
 release can't open the data afterward. That takes disk and memory. If memory is already nearly full,
@@ -122,6 +122,28 @@ Nothing looks for damage before a download or an upload meets it, and `/healthz`
 That a file is stored isn't secret from someone who has the same bytes. Identical files have the same
 ETag, an upload takes a little longer to read back a stored copy, and an advertiser at their quota gets
 201 for a stored file and 403 for a new one.
+
+## Limits
+
+- **A mistaken call to condemn copies is hard to undo.** Each copy needs its own reversal, up to 200 for
+  each call. Until then they blame the file themselves, so reversing the first verdict leaves that bundle
+  held. Trusting the file leaves them condemned.
+- **A condemnation without blame can hold honest ads** that share only common files with it, such as an
+  empty `.keep`, or a template whose weak files add up. A preview shows those. It can't show later ones:
+  a library that only the condemned advertiser had still weighs 100 after a hundred others take it up.
+  Blame the bad files, or trust the common ones.
+- **Blaming one file can hold an ad that doesn't have it.** Condemning a cleared bundle ends its
+  clearance of all its files, so another condemnation of one of those may weigh more.
+- **An advertiser can find out which file is blamed,** by uploading each one alone. With one byte
+  changed, it's served.
+- **An unblamed script can be kept running.** It's served at 47 if twelve accounts had it before one was
+  banned, and at 40 if three accounts get decoys cleared. Reversing a verdict and giving it again counts
+  the advertisers afresh, which can release later copies.
+- **A reviewer can release their own held copy,** by trusting its file.
+- **One account may be enough to fill a small server.** With `STET_MEMORY` at 128 MiB, 70,000 files do,
+  which is within the quota. Uploads and calls to condemn copies then get 507, and so in the end do
+  verdicts on large bundles.
+- **No password can be changed.** Retire the admin or dismiss the reviewer, and use a new account.
 
 ## What's checked
 
