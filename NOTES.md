@@ -35,7 +35,8 @@
   backslash, control character or U+FFFD, and no part that's empty, `.` or `..`. Only its last part
   may have a semicolon, and not one that sets off a `.` or a `..`.
 - A stored copy that an upload can't read back, for whatever reason, counts as damaged. An upload that's
-  refused mends nothing, and one that would mend a file may be refused for the sender's quota.
+  refused mends nothing, and one that would mend a file may be refused for the sender's quota. A mended
+  file has a new ETag.
 - An unreviewed ad runs unless it's held.
 - New evidence doesn't reopen a cleared bundle.
 - A dismissed reviewer or admin is an advertiser, with the same password and sessions. Their decisions

@@ -186,8 +186,8 @@ is only tested, against a model of the roles.
   always shares an untrusted file with a stored bundle that stands condemned (2), and if that
   condemnation has blame, it's a blamed file (10).
 - A blamed file that isn't trusted weighs 100, and holds each bundle that has it and no verdict (11).
-- Blame is accepted only if it's a condemnation's, isn't empty and has only that bundle's files. Besides
-  that, a verdict on someone else's bundle is refused only if it's a condemnation that would drop some
+- A verdict on someone else's stored bundle is refused in exactly two cases. Its blame isn't a
+  condemnation's, is empty or has a file that the bundle doesn't, or it's a condemnation that would drop
   standing blame and has no `replace`. The blame that's saved is what was given, and a refusal changes
   nothing.
 - Without `replace`, condemning a bundle never stops any file being blamed (17).

@@ -1,4 +1,7 @@
 // Finds the stored copies that an upload has to replace, since they no longer have their bytes.
+//
+// Replacing every copy unread would move quotas, and a download's ETag would then show whenever
+// someone else had uploaded that file. server/attachments can't read one back, so this uses blobs.
 import codec
 import sha256
 import server/attachments
