@@ -60,7 +60,8 @@ verdicts. The proxy has to decode the path first, since `/%6aoin` opens an accou
 The first start on an earlier release's data adds its verdicts to the counts of advertisers, and that
 release can't open the data afterward. That takes disk and memory. If memory is already nearly full,
 the start ends with "memory is full", and goes on where it stopped once `STET_MEMORY` is raised.
-Nor can a release without blame open data that has some, so take a backup first.
+Nor can a release without blame open data that has some, so take a backup first. A verdict that an
+earlier release let someone give on their own bundle stands, until another reviewer changes it.
 
 ## Scoring
 
@@ -81,7 +82,8 @@ Reviewers see the three as `advertisers_when_condemned`, `condemned_advertisers`
 `cleared_advertisers`.
 
 A bundle's score is the sum of its distinct files' weights. Its status is `condemned` or `cleared` if
-a reviewer has said so. Otherwise it's `held` with a score of 50 or more, and `unreviewed` below that.
+a reviewer has said so, whatever evidence comes later. Otherwise it's `held` with a score of 50 or more,
+and `unreviewed` below that. Cleared and unreviewed ads are served.
 So a single unblamed file holds a bundle if up to ten advertisers besides the condemned ones had
 it, and cleared ads from three advertisers are enough to stop it doing so alone.
 
@@ -103,7 +105,7 @@ it, and cleared ads from three advertisers are enough to stop it doing so alone.
 | | `POST /review/files/:digest/condemn` | Given `{}` or a `reason`, condemns the oldest 200 held bundles that have this file, each by an ordinary verdict that blames just that file. Returns those `bundles`, and how many are `remaining` for further calls. The caller's own stay held, and aren't counted. It's 409 unless a standing condemnation blames the file and it isn't trusted |
 | | `PUT`, `DELETE /review/trusted/:digest` | Trusts a file, given `{}` or a `reason`, or stops trusting it |
 | Admin | `GET /reviewers` | The `reviewers` and admins, oldest account first, each with an `id`, a `name` and whether they're an `admin` |
-| | `PUT`, `DELETE /reviewers/:id` | Makes someone a plain reviewer, or dismisses them. It's 403 for oneself or a later admin. Admins who were saved before they had ranks are equals, and get 403 for each other |
+| | `PUT`, `DELETE /reviewers/:id` | Makes someone a plain reviewer, or dismisses them. They're then an advertiser, with the same password and sessions, and their decisions and appointments stand. It's 403 for oneself or a later admin. Admins who were saved before they had ranks are equals, and get 403 for each other |
 
 Lists take a `limit` of up to 200, and `from`, which is the previous page's `next`. Go on until
 there's no `next`, since a page may be short, and with `status=held` or `status=unreviewed` even empty.
@@ -161,13 +163,13 @@ The numbers are those of the rules in NOTES.md. All the proofs have these limits
   condemned bundle (4). A new upload of that ad is another bundle, with its own score.
 - Nobody gives, changes or reverses a verdict on their own bundle (4).
 - Each verdict is on a stored bundle, and lists exactly its files (2).
-- The running counts of advertisers agree with the stored bundles and the standing verdicts (5, 8, 9).
+- The running counts of advertisers agree with the stored bundles and the standing verdicts (5, 8).
 - A bundle belongs to whoever uploaded it, and its record never changes. A file's record is never
   removed, and only ever names a copy that was saved with that digest (7).
 
 All but the running counts are also checked before each change is saved. None covers who's made a
 reviewer. That only admins do so is tested, and package.stet lets only src/accounts.stet set a role.
-A new admin's role is proved to be above all those that were found at the start. The rest of rule 18
+A new admin's role is proved to be above all those that were found at the start. The rest of rule 15
 is only tested, against a model of the roles.
 
 **Proved of an upload (7):**
@@ -183,18 +185,18 @@ is only tested, against a model of the roles.
   distinct file once, by the formula above, so adding files doesn't lower it. That the formula's `had`
   is the lowest count is only tested.
 - A trusted file adds nothing (1), and nor does one that's in no condemned bundle. So a held bundle
-  always shares an untrusted file with a stored bundle that stands condemned (2), and if that
-  condemnation has blame, it's a blamed file (10).
-- A blamed file that isn't trusted weighs 100, and holds each bundle that has it and no verdict (11).
+  always shares an untrusted file with a stored bundle that stands condemned, and if that
+  condemnation has blame, it's a blamed file (2).
+- A blamed file that isn't trusted weighs 100, and holds each bundle that has it and no verdict (9).
 - A verdict on someone else's stored bundle is refused in exactly two cases. Its blame isn't a
   condemnation's, is empty or has a file that the bundle doesn't, or it's a condemnation that would drop
   standing blame and has no `replace`. The blame that's saved is what was given, and a refusal changes
   nothing.
-- Without `replace`, condemning a bundle never stops any file being blamed (17).
+- Without `replace`, condemning a bundle never stops any file being blamed (14).
 - Giving or reversing a verdict, and trusting a file or ceasing to, change that decision and no
   other.
 - An advertiser counts once among a file's cleared advertisers if any of their bundles with it stands
-  cleared, and otherwise not at all. The same goes for the condemnations that cover it (3, 8, 9, 10).
+  cleared, and otherwise not at all. The same goes for the condemnations that cover it (2, 3, 8).
 - A new ruling saves how many different advertisers have each file, and a repeated one keeps its
   counts. A lower `had` or more condemned advertisers never lower a weight, and more cleared
   advertisers never raise it (5).
@@ -211,7 +213,7 @@ is only tested, against a model of the roles.
   served ad's files, even by how they refuse (6). That doesn't cover timing, the list at `GET /bundles`,
   an upload's reply or a download's headers. The last two can show that a file is stored.
 
-**Proved of a preview (12):**
+**Proved of a preview (10):**
 - It saves nothing, which the compiler checks.
 - It tries out exactly the change that the verdict or reversal would make, and refuses the same
   bundles and blame.
@@ -220,9 +222,9 @@ is only tested, against a model of the roles.
 **Proved of condemning a file's copies:**
 - It goes ahead exactly when a standing condemnation blames the file and the file isn't trusted.
   Otherwise it changes nothing.
-- Its search finds exactly the bundles that have the file, have no verdict and aren't the caller's (16).
+- Its search finds exactly the bundles that have the file, have no verdict and aren't the caller's (11).
   It condemns 200 of them, or all if there are fewer, and counts the rest.
-- Each of those was held and has the file (13), and gets the caller's verdict, with that reason and a
+- Each of those was held and has the file (11), and gets the caller's verdict, with that reason and a
   blame of just that file. No other decision changes, and no file starts or stops being covered or blamed.
 
 **Only checked at run time:**
@@ -233,7 +235,7 @@ is only tested, against a model of the roles.
 - That `had` is the *lowest* of the saved counts, since the store's index hides its order from proofs. So
   where a file's condemnations have different counts, the exact weight before and after a reversal
   is only tested. So is the rule that condemning never lowers a weight and clearing never raises it (5),
-  and that blame leaves its bundle's other files weighing just what they would without that verdict (10).
+  and that blame leaves its bundle's other files weighing just what they would without that verdict (2).
 - That the upgrade reaches every old verdict before a request is served, which the proofs of the
   counts and of rule 4 assume. The tests open data that the earlier release wrote.
 - That serving an ad doesn't visit the judged bundles that share its files, or blame them.
@@ -243,16 +245,16 @@ is only tested, against a model of the roles.
   `file`'s list of cleared or condemned bundles, which may pass over all the others that have it.
 - That a preview answers when 10,000 bundles share a file. It runs the queue's search twice, so it
   slows as the queue does.
-- A preview's `status`, counts, order and scores, and that its refusals have the verdict's codes (12).
-- That condemning copies takes the oldest first, changes no score, and starts or stops no ad (14), and
-  that one call's verdicts are saved together or not at all (15).
+- A preview's `status`, counts, order and scores, and that its refusals have the verdict's codes (10).
+- That condemning copies takes the oldest first, changes no score, and starts or stops no ad (12), and
+  that one call's verdicts are saved together or not at all (13).
 - That one call can condemn 200 bundles of 200 files. It visits every bundle that has the file, so it
   takes longer the more there are, and other writes wait for it.
 - The lists' order, pages and filters, and a report's counts, `blame` and `sources`. A plain model is
   compared with the reviewers' and `/ads` routes on generated histories, with up to 12 advertisers.
 - That no route's reply gives away another advertiser's held bundle, or how strong the evidence is.
   An advertiser does see each status, so uploading a file alone shows whether it's enough for a hold.
-- That uploads keep to their share of the open files, and leave downloads and verdicts running (19). A
+- That uploads keep to their share of the open files, and leave downloads and verdicts running (16). A
   script tries the built server with a limit of 1,024.
 - That files come back byte for byte and identical ones are stored once (7), and what survives races,
   crashes, power losses and a failing or full disk. Generated histories damage the stored copies between
