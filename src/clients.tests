@@ -1,5 +1,5 @@
 // What the tests' advertisers and reviewers can do.
-import json
+import json { Json }
 import multipart
 import server/scenarios { Reply, TestClient, anonymous, as_user }
 import ./bundle { digest_of }
@@ -53,31 +53,46 @@ pub fn submit(client: TestClient, contents: [Text]) -> Text {
   upload(client, contents.join(", "), files).text_at("id")
 }
 
-pub fn judge(reviewer: TestClient, id: Str, ruling: Str) {
-  body = json.object().put("ruling", ruling).finish()
-  expect reviewer.put("/review/bundles/{id}/verdict", body).text_at("status") == ruling
+// The bodies of plain verdicts. Only a preview takes the last.
+pub const condemning = `{"ruling":"condemned"}`
+pub const clearing = `{"ruling":"cleared"}`
+pub const reversing = `{"ruling":"reversed"}`
+
+// The same body, with this field added or changed.
+pub fn with_field(body: Str, name: Str, value: any Json) -> Text {
+  var fields = tree_of(body)
+  expect fields.put(name, tree_of(json.encode(value)))
+  fields.json()
 }
+
+fn tree_of(text: Str) -> json.Tree { json.Tree.read_json(text) else panic("that isn't JSON") }
 
 // The body of a condemnation that blames the files with these contents.
 pub fn blaming(contents: [Text]) -> Text {
-  digests = contents.map(content => digest_of(content))
-  json.object().put("ruling", "condemned").put("blame", digests).finish()
+  with_field(condemning, "blame", contents.map(content => digest_of(content)))
 }
 
-pub fn blame(reviewer: TestClient, id: Str, contents: [Text]) {
-  reply = reviewer.put("/review/bundles/{id}/verdict", blaming(contents))
-  expect reply.text_at("status") == "condemned"
-}
-
-pub const condemning = `{"ruling":"condemned"}`
-
-// The same body, with `replace`.
-pub fn replacing(body: Str, flag: Bool = true) -> Text {
-  "{body.trim_suffix("}")},\"replace\":{flag}}"
-}
+pub fn replacing(body: Str, flag: Bool = true) -> Text { with_field(body, "replace", flag) }
 
 pub fn send_verdict(reviewer: TestClient, id: Str, body: Str) -> Reply {
   reviewer.put("/review/bundles/{id}/verdict", body)
+}
+
+pub fn send_reversal(reviewer: TestClient, id: Str) -> Reply {
+  reviewer.delete("/review/bundles/{id}/verdict")
+}
+
+pub fn judge(reviewer: TestClient, id: Str, ruling: Str) {
+  body = json.object().put("ruling", ruling).finish()
+  expect send_verdict(reviewer, id, body).text_at("status") == ruling
+}
+
+pub fn blame(reviewer: TestClient, id: Str, contents: [Text]) {
+  expect send_verdict(reviewer, id, blaming(contents)).text_at("status") == "condemned"
+}
+
+pub fn undo_verdict(reviewer: TestClient, id: Str) {
+  expect send_reversal(reviewer, id).status() == 200
 }
 
 // Expects both the verdict and its preview to get this status, and to change nothing.
@@ -94,10 +109,6 @@ pub fn ask_preview(reviewer: TestClient, id: Str, body: Str) -> Reply {
 
 pub fn condemn_copies_of(reviewer: TestClient, content: Str, body: Str = `{}`) -> Reply {
   reviewer.post("/review/files/{digest_of(content)}/condemn", body)
-}
-
-pub fn undo_verdict(reviewer: TestClient, id: Str) {
-  expect reviewer.delete("/review/bundles/{id}/verdict").status() == 200
 }
 
 pub fn statuses(reviewer: TestClient, ids: [Text]) -> List<Text> {

@@ -2,8 +2,9 @@ import tasks
 import server/scenarios { Reply, TestClient, anonymous, kill, start }
 import ./bundle { digest_of }
 import ./clients {
-  admin, blame, condemn_copies_of, expect_scored, judge, listed_ids, sign_up, statuses, submit,
-  submit_copies, undo_verdict, with_server,
+  admin, blame, blaming, clearing, condemn_copies_of, expect_scored, judge, listed_ids,
+  send_reversal, send_verdict, sign_up, statuses, submit, submit_copies, undo_verdict, with_field,
+  with_server,
 }
 
 with scenarios
@@ -59,8 +60,7 @@ test "standing verdicts and the copies' other files are left alone" {
     (ann, bo) = (submit(sign_up("ann"), ["logo"]), submit(sign_up("bo"), ["script"]))
     (dee, cy) = (submit(sign_up("dee"), ["script"]), submit(sign_up("cy"), ["script", "logo"]))
     rae = admin()
-    body = json.object().put("ruling", "condemned").put("reason", "first").put("blame", [script])
-    first = rae.put("/review/bundles/{bo}/verdict", body.finish())
+    first = send_verdict(rae, bo, with_field(blaming(["script"]), "reason", "first"))
     judge(rae, dee, "cleared")
 
     expect_condemned(condemn_copies_of(rae, "script"), [cy])
@@ -186,7 +186,7 @@ test "racing calls condemn each copy once, and never overrule a clearance" {
     blame(reviewers[0], ids[0], ["script"])
     replies = simulate(only: [], () => tasks.map_index(3, i => {
       if i < reviewers.size { return condemn_copies_of(reviewers[i], "script") }
-      reviewers[0].put("/review/bundles/{ids[3]}/verdict", `{"ruling":"cleared"}`)
+      send_verdict(reviewers[0], ids[3], clearing)
     }))
 
     listed = replies[..2].flat_map(reply => json.decode<Condemned>(reply.body).bundles)
@@ -202,7 +202,7 @@ test "a call that races the end of the blame condemns every copy or is refused" 
     blame(rae, ids[0], ["script"])
     replies = simulate(only: [], () => tasks.map_index(2, i => {
       if i == 0 { return condemn_copies_of(rae, "script") }
-      rae.delete("/review/bundles/{ids[0]}/verdict")
+      send_reversal(rae, ids[0])
     }))
 
     if replies[0].status() == 409 {

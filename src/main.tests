@@ -7,7 +7,10 @@ import server/scenarios {
 }
 import server/two_worlds
 import ./bundle
-import ./clients { admin, log_in, sign_up, upload, with_server }
+import ./clients {
+  admin, blaming, clearing, log_in, reversing, send_reversal, send_verdict, sign_up, upload,
+  with_server,
+}
 
 with scenarios
 
@@ -18,9 +21,9 @@ fn set_up_customer(name: Str) -> Customer {
   _ = owner.get("/bundles/{id}/files/{name}.js")
   _ = owner.get("/ads/{id}/files/{name}.js")
   _ = admin().put("/review/trusted/{bundle.digest_of(name)}", `{}`)
-  _ = clients.ask_preview(admin(), id, clients.blaming(["script of {name}"]))
-  _ = clients.ask_preview(admin(), id, `{"ruling":"cleared"}`)
-  _ = clients.ask_preview(admin(), id, `{"ruling":"reversed"}`)
+  _ = clients.ask_preview(admin(), id, blaming(["script of {name}"]))
+  _ = clients.ask_preview(admin(), id, clearing)
+  _ = clients.ask_preview(admin(), id, reversing)
   original = clients.submit(owner, ["trick of {name}"])
   clients.judge(admin(), original, "cleared")
   clients.blame(admin(), original, ["trick of {name}"])
@@ -218,7 +221,7 @@ test "only an admin appoints and dismisses reviewers" {
     clients.judge(rae, id, "condemned")
 
     expect admin().delete(path).status() == 204
-    expect rae.delete("/review/bundles/{id}/verdict").status() == 403
+    expect send_reversal(rae, id).status() == 403
     expect clients.statuses(admin(), [id]) == ["condemned"]
   })
 }
@@ -231,7 +234,7 @@ test "a reviewer who's dismissed while clearing a bundle either clears it or is 
     id = clients.submit(chief, ["script"])
     replies = simulate(only: [], () => tasks.map_index(2, i => {
       if i == 0 { return chief.delete(path) }
-      rae.put("/review/bundles/{id}/verdict", `{"ruling":"cleared"}`)
+      send_verdict(rae, id, clearing)
     }))
 
     expect replies[0].status() == 204

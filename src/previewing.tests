@@ -1,8 +1,8 @@
 import tasks
 import server/scenarios { Reply, anonymous }
 import ./clients {
-  admin, ask_preview, blame, blaming, expect_scored, judge, replacing, sign_up, submit,
-  submit_copies, undo_verdict, with_server,
+  admin, ask_preview, blame, blaming, clearing, condemning, expect_scored, judge, replacing,
+  reversing, send_reversal, send_verdict, sign_up, submit, submit_copies, undo_verdict, with_server,
 }
 import ./fixtures { add_bundle }
 
@@ -33,7 +33,7 @@ test "a preview shows what a reversal releases" {
     expect script.int_at("condemned_bundles") == 2 and script.int_at("blamed_bundles") == 1
     expect script.text_at("sources.0") == last
 
-    reply = ask_preview(rae, last, `{"ruling":"reversed"}`)
+    reply = ask_preview(rae, last, reversing)
     expect reply.text_at("status") == "unreviewed" and reply.json_at("would_hold") == nobody
     expect_listed(reply, "would_release", ids[1..], advertisers: 11, score: 47)
     undo_verdict(rae, last)
@@ -47,7 +47,7 @@ test "a preview shows whom each choice of blame would hold, and changes nothing"
     logos = List.filled_by(3, i => clients.upload(ann, "ad {i}", [("a.png", "logo")]).text_at("id"))
     (bo, cy) = (submit(sign_up("bo"), ["script", "logo"]), submit(sign_up("cy"), ["script"]))
 
-    whole = ask_preview(rae, bo, `{"ruling":"condemned"}`)
+    whole = ask_preview(rae, bo, condemning)
     expect whole.text_at("status") == "condemned" and whole.json_at("would_release") == nobody
     expect_listed(whole, "would_hold", logos + [cy], advertisers: 2, score: 90)
     narrow = ask_preview(rae, bo, blaming(["script"]))
@@ -74,7 +74,7 @@ test "a preview lists the oldest 200 bundles, and counts them all" {
 }
 
 test "a preview is refused to whoever couldn't make that decision" {
-  body = each(`{"ruling":"cleared"}`, `{"ruling":"reversed"}`, `{"ruling":"condemned","blame":[]}`)
+  body = each(Text(clearing), reversing, blaming([]))
   with_server(() => {
     (bo, rae) = (sign_up("bo"), admin())
     (id, own) = (submit(bo, ["script"]), submit(rae, ["script"]))
@@ -84,8 +84,12 @@ test "a preview is refused to whoever couldn't make that decision" {
       (rae, own, 403),
       (rae, "nothing", 404),
     ] {
-      path = "/review/bundles/{target}/verdict"
-      real = if body.contains("reversed") { client.delete(path) } else { client.put(path, body) }
+      real = if body == reversing {
+        send_reversal(client, target)
+      } else {
+        send_verdict(client, target, body)
+      }
+
       expect real.status() == status and ask_preview(client, target, body).status() == status
     }
   })
@@ -98,7 +102,7 @@ test "a preview that races a verdict sees all of it or none" {
     both = submit(ann, ["script", "logo"])
     replies = simulate(only: [], () => tasks.map_index(2, i => {
       if i == 0 { return ask_preview(rae, both, replacing(blaming(["logo"]))) }
-      rae.put("/review/bundles/{both}/verdict", blaming(["script"]))
+      send_verdict(rae, both, blaming(["script"]))
     }))
 
     expect_listed(replies[0], "would_hold", [logo], advertisers: 1, score: 100)

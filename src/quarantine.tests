@@ -3,7 +3,10 @@ import codec
 import json { Json }
 import sha256
 import server/scenarios { TestClient, anonymous, kill, power_loss, start }
-import ./clients { admin, judge, listed_ids, sign_up, undo_verdict, upload, with_server }
+import ./clients {
+  admin, blaming, clearing, condemning, judge, listed_ids, reversing, send_verdict, sign_up,
+  undo_verdict, upload, with_server,
+}
 
 type Person = ann | bo | cy
 const alias_count = 9  // With two of the people they make 11 advertisers, and with all three 12.
@@ -158,8 +161,8 @@ fn Model.picked(self, number: u8, picks: [u8]) -> List<File> {
 fn Ad.would_lose_blame(self, blame: [File]) -> Bool { @blame.any(file => not blame.has(file)) }
 
 fn condemnation(blame: [File]) -> Text {
-  if blame.is_empty() { return clients.condemning }
-  clients.blaming(blame.map(file => copy file.name))
+  if blame.is_empty() { return condemning }
+  blaming(blame.map(file => copy file.name))
 }
 
 // The body of a condemnation that's accepted.
@@ -176,7 +179,7 @@ fn Model.condemn(edit self, number: u8, blame: [File], reviewer: TestClient) {
     clients.expect_refused(reviewer, ad.id, condemnation(blame), 409)
   }
 
-  expect clients.send_verdict(reviewer, ad.id, ad.body_for(blame)).text_at("status") == "condemned"
+  expect send_verdict(reviewer, ad.id, ad.body_for(blame)).text_at("status") == "condemned"
   if ad.judgment is not :condemned(_) { ad.judgment = :condemned(ad_count) }
   ad.blame = copy blame
 }
@@ -270,8 +273,8 @@ fn Model.proposal(self, action: Action) -> (u8, Text)? {
   match action {
     :condemn(number) => (number, @ads[number % @ads.size].body_for([]))
     :blame(number, picks) => (number, @ads[number % @ads.size].body_for(@picked(number, picks)))
-    :clear(number) => (number, `{"ruling":"cleared"}`)
-    :undo(number) => (number, `{"ruling":"reversed"}`)
+    :clear(number) => (number, clearing)
+    :undo(number) => (number, reversing)
     else => none
   }
 }

@@ -2,8 +2,9 @@ import tasks
 import server/scenarios { kill, start }
 import ./bundle { digest_of }
 import ./clients {
-  admin, blame, blaming, condemning, expect_refused, expect_scored, in_evidence, judge, replacing,
-  send_verdict, sign_up, statuses, submit, submit_copies, undo_verdict, with_server,
+  admin, blame, blaming, clearing, condemning, expect_refused, expect_scored, in_evidence, judge,
+  replacing, reversing, send_reversal, send_verdict, sign_up, statuses, submit, submit_copies,
+  undo_verdict, with_field, with_server,
 }
 
 with scenarios
@@ -67,11 +68,11 @@ test "clearances discount a file, until they're reversed" {
 test "a verdict needs a bundle and a ruling, and keeps its reason" {
   with_server(() => {
     (id, rae) = (submit(sign_up("ann"), ["a"]), admin())
-    path = "/review/bundles/{id}/verdict"
-    expect rae.put("/review/bundles/nothing/verdict", `{"ruling":"cleared"}`).status() == 404
-    expect rae.delete("/review/bundles/nothing/verdict").status() == 404
-    expect rae.put(path, `{"ruling":"held"}`).status() == 400
-    expect rae.put(path, `{"ruling":"cleared","reason":"fine"}`).text_at("verdict.reason") == "fine"
+    expect send_verdict(rae, "nothing", clearing).status() == 404
+    expect send_reversal(rae, "nothing").status() == 404
+    expect send_verdict(rae, id, `{"ruling":"held"}`).status() == 400
+    expect send_verdict(rae, id, `{"ruling":"cleared","reason":"fine"}`).text_at("verdict.reason")
+      == "fine"
   })
 }
 
@@ -198,21 +199,20 @@ test "a reviewer can't lift their own ban, and an admin can't judge their own bu
   with_server(() => {
     (ann, chief) = (sign_up("ann"), admin())
     id = submit(ann, ["script"])
-    path = "/review/bundles/{id}/verdict"
-    banned = chief.put(path, `{"ruling":"condemned","reason":"a trick"}`)
+    banned = send_verdict(chief, id, `{"ruling":"condemned","reason":"a trick"}`)
     expect chief.put("/reviewers/{banned.text_at("advertiser")}", "").status() == 204
 
-    expect ann.put(path, `{"ruling":"cleared"}`).status() == 403
-    expect ann.put(path, `{"ruling":"condemned","reason":"a slip"}`).status() == 403
-    expect ann.delete(path).status() == 403
+    expect send_verdict(ann, id, clearing).status() == 403
+    expect send_verdict(ann, id, `{"ruling":"condemned","reason":"a slip"}`).status() == 403
+    expect send_reversal(ann, id).status() == 403
     expect chief.get("/review/bundles/{id}").body == banned.body
 
     judge(ann, submit(sign_up("bo"), ["script"]), "condemned")
     judge(chief, id, "cleared")
 
     own = submit(chief, ["script"])
-    expect chief.put("/review/bundles/{own}/verdict", `{"ruling":"cleared"}`).status() == 403
-    expect chief.delete("/review/bundles/{own}/verdict").status() == 403
+    expect send_verdict(chief, own, clearing).status() == 403
+    expect send_reversal(chief, own).status() == 403
     expect statuses(chief, [own]) == ["held"]
   })
 }
@@ -301,21 +301,19 @@ test "blame has to be a condemnation's, and name some of the bundle's own files"
     (id, rae) = (submit(sign_up("bo"), ["script"]), admin())
     blame(rae, id, ["script"])
     report = rae.get("/review/bundles/{id}").body
-    expect rae.put("/review/bundles/{id}/verdict", `{"ruling":"reversed"}`).status() == 400
+    expect send_verdict(rae, id, reversing).status() == 400
+    expect rae.get("/review/bundles/{id}").body == report
+
     bodies: List<Text> = [
       blaming([]),
       `{"ruling":"condemned","blame":["zz"]}`,
       blaming(["script", "logo"]),
-      blaming(["script"]).replace("condemned", "cleared"),
+      with_field(blaming(["script"]), "ruling", "cleared"),
       `{"ruling":"cleared","blame":[]}`,
-      blaming(["script"]).replace("condemned", "reversed"),
+      with_field(blaming(["script"]), "ruling", "reversed"),
     ]
 
-    for body in bodies {
-      expect rae.put("/review/bundles/{id}/verdict", body).status() == 400
-      expect clients.ask_preview(rae, id, body).status() == 400
-      expect rae.get("/review/bundles/{id}").body == report
-    }
+    for body in bodies { expect_refused(rae, id, body, 400) }
   })
 }
 
@@ -326,8 +324,7 @@ test "agreeing that an ad is a scam doesn't release its copies" {
     for reviewer in [rita, chief] { expect_refused(reviewer, ids[0], condemning, 409) }
     expect_scored(chief, ids[1..], 100, "held")
 
-    agreeing = json.object().put("ruling", "condemned").put("reason", "agreed")
-    reply = send_verdict(rita, ids[0], agreeing.put("blame", [digest_of("script")]).finish())
+    reply = send_verdict(rita, ids[0], with_field(blaming(["script"]), "reason", "agreed"))
     expect reply.status() == 200 and reply.text_at("verdict.reason") == "agreed"
     expect_scored(chief, ids[1..], 100, "held")
 
@@ -370,10 +367,10 @@ test "the other refusals come before the one for dropping blame, and `replace` l
     expect_refused(chief, "nothing", replacing(condemning, flag), 404)
     expect_refused(chief, id, replacing(blaming(["logo"]), flag), 400)
 
-    reversal = clients.ask_preview(chief, id, replacing(`{"ruling":"reversed"}`, flag))
+    reversal = clients.ask_preview(chief, id, replacing(reversing, flag))
     expect reversal.text_at("status") == "unreviewed"
     expect send_verdict(chief, id, replacing(blaming(["script"]), flag)).status() == 200
-    expect send_verdict(chief, id, replacing(`{"ruling":"cleared"}`, flag)).status() == 200
+    expect send_verdict(chief, id, replacing(clearing, flag)).status() == 200
   })
 }
 

@@ -1,7 +1,9 @@
 import runtime
 import tasks
 import server/scenarios { anonymous }
-import ./clients { admin, judge, sign_up, submit, undo_verdict, with_server }
+import ./clients {
+  admin, condemning, judge, send_verdict, sign_up, submit, undo_verdict, with_server,
+}
 import ./fixtures
 import ./decisions
 
@@ -134,7 +136,7 @@ test "whatever fails, a verdict and its holds take effect together" {
   with_server(() => {
     (ann, rae) = (sign_up("ann"), admin())
     (original, related) = (submit(ann, ["trick"]), submit(ann, ["trick", "picture"]))
-    reply = simulate(() => rae.put("/review/bundles/{original}/verdict", `{"ruling":"condemned"}`))
+    reply = simulate(() => send_verdict(rae, original, condemning))
     expect is_served(related) == is_served(original)
     if reply.end is :status(200) { expect not is_served(original) }
   })
@@ -158,7 +160,7 @@ test "a reviewer can log in and change any decision when the disk or the memory 
     (original, related) = (submit(ann, ["trick"]), submit(ann, ["trick", "picture"]))
     use_up(resource, ann)
     (rae, trust_path) = (admin(), "/review/trusted/{bundle.digest_of("trick")}")
-    preview = clients.ask_preview(rae, original, `{"ruling":"condemned"}`)
+    preview = clients.ask_preview(rae, original, condemning)
     expect preview.int_at("would_hold.count") == 1
     judge(rae, original, "condemned")
     expect rae.put(trust_path, `{}`).status() == 200 and is_served(related)
