@@ -1,6 +1,7 @@
 // What the tests' advertisers and reviewers can do.
 import json { Json }
 import multipart
+import runtime
 import server/scenarios { Reply, TestClient, anonymous, as_user }
 import ./bundle { digest_of }
 import ./main
@@ -111,6 +112,22 @@ pub fn condemn_copies_of(reviewer: TestClient, content: Str, body: Str = `{}`) -
   reviewer.post("/review/files/{digest_of(content)}/condemn", body)
 }
 
+pub fn send_trust(reviewer: TestClient, digest: Str, body: Str = `{}`) -> Reply {
+  reviewer.put("/review/trusted/{digest}", body)
+}
+
+pub fn send_distrust(reviewer: TestClient, digest: Str) -> Reply {
+  reviewer.delete("/review/trusted/{digest}")
+}
+
+pub fn trust_file(reviewer: TestClient, content: Str) {
+  expect send_trust(reviewer, digest_of(content)).status() == 200
+}
+
+pub fn distrust_file(reviewer: TestClient, content: Str) {
+  expect send_distrust(reviewer, digest_of(content)).status() == 200
+}
+
 pub fn statuses(reviewer: TestClient, ids: [Text]) -> List<Text> {
   ids.map(id => reviewer.get("/review/bundles/{id}").text_at("status"))
 }
@@ -130,6 +147,15 @@ pub fn submit_copies(count: Size) -> List<Text> {
   List.filled_by(count, i => submit(sign_up("shop{i}"), ["script"]))
 }
 
+// These all come from one advertiser, and have the same files.
+pub fn upload_copies(
+  client: TestClient,
+  count: Size,
+  files: [(Text, Text)] = [("a.js", "script")],
+) -> List<Text> {
+  List.filled_by(count, i => upload(client, "{files[0].1}, copy {i}", files).text_at("id"))
+}
+
 pub fn expect_scored(reviewer: TestClient, ids: [Text], score: Int, status: Str) {
   for id in ids {
     report = reviewer.get("/review/bundles/{id}")
@@ -140,4 +166,18 @@ pub fn expect_scored(reviewer: TestClient, ids: [Text], score: Int, status: Str)
 
 pub fn in_evidence(reviewer: TestClient, id: Str, field: Str) -> Int {
   reviewer.get("/review/bundles/{id}").int_at("evidence.0.{field}")
+}
+
+pub type Resource = disk | memory
+
+// Fills the server's disk or memory, and expects that to stop this advertiser's upload.
+pub fn use_up(resource: Resource, advertiser: TestClient) {
+  match resource {
+    // `set_disk_fault(:full)` would fail every write, even in the space that the store has
+    // reserved.
+    :disk => scenarios.main_host().edit_disk(disk => { disk.free_bytes = 0 })
+    :memory => runtime.simulate_memory_shortage(true)
+  }
+
+  expect upload(advertiser, "filler", [("a.js", "filler")]).status() == 507
 }

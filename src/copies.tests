@@ -2,9 +2,9 @@ import tasks
 import server/scenarios { Reply, TestClient, anonymous, kill, start }
 import ./bundle { digest_of }
 import ./clients {
-  admin, blame, blaming, clearing, condemn_copies_of, expect_scored, judge, listed_ids,
-  send_reversal, send_verdict, sign_up, statuses, submit, submit_copies, undo_verdict, with_field,
-  with_server,
+  admin, blame, blaming, clearing, condemn_copies_of, distrust_file, expect_scored, judge,
+  listed_ids, send_reversal, send_trust, send_verdict, sign_up, statuses, submit, submit_copies,
+  trust_file, undo_verdict, upload_copies, use_up, with_field, with_server,
 }
 
 with scenarios
@@ -21,10 +21,6 @@ fn expect_condemned(reply: Reply, ids: [Text], remaining: Int = 0) {
 
 fn in_file_report(reviewer: TestClient, content: Str, field: Str) -> Int {
   reviewer.get("/review/files/{digest_of(content)}").int_at(field)
-}
-
-fn upload_copies(client: TestClient, count: Size) -> List<Text> {
-  List.filled_by(count, i => clients.upload(client, "ad {i}", [("a.js", "script")]).text_at("id"))
 }
 
 test "one call gives each held copy an ordinary verdict" {
@@ -127,7 +123,7 @@ fn expect_bad_calls_refused(reviewer: TestClient, advertiser: TestClient) {
 
   for body in bodies {
     expect condemn_copies_of(reviewer, "script", body).status() == 400
-    expect reviewer.put("/review/trusted/{script}", body).status() == 400
+    expect send_trust(reviewer, script, body).status() == 400
   }
 }
 
@@ -142,9 +138,9 @@ test "condemning copies takes a reviewer, and a blamed file that isn't trusted" 
     expect_scored(rae, [held], 90, "held")
 
     blame(rae, original, ["script"])
-    expect rae.put("/review/trusted/{script}", `{}`).status() == 200
+    trust_file(rae, "script")
     expect condemn_copies_of(rae, "script").status() == 409
-    expect rae.delete("/review/trusted/{script}").status() == 200
+    distrust_file(rae, "script")
     expect_bad_calls_refused(rae, cy)
     expect_scored(rae, [held], 100, "held")
   })
@@ -219,7 +215,7 @@ test "one call condemns 200 of the largest bundles" {
   with_server(() => {
     (ann, rae) = (sign_up("ann"), admin())
     files = List.filled_by(200, i => ("{i}.js", "trick {i}"))
-    ids = List.filled_by(201, i => clients.upload(ann, "ad {i}", files).text_at("id"))
+    ids = upload_copies(ann, 201, files)
     blame(rae, ids[0], files.map(file => file.1))
     body = json.object().put("reason", "a".repeat(2_000)).finish()
     expect_condemned(condemn_copies_of(rae, "trick 0", body), ids[1..])
@@ -231,11 +227,10 @@ test "on a full disk, a large call is refused whole, and leaves room to stop an 
   with_server(() => {
     (ann, rae) = (sign_up("ann"), admin())
     files = List.filled_by(40, i => ("{i}.js", "trick {i}"))
-    many = List.filled_by(201, i => clients.upload(ann, "trick {i}", files).text_at("id"))
+    many = upload_copies(ann, 201, files)
     few = upload_copies(ann, 3)
     blame(rae, many[0], ["trick 0"])
-    scenarios.main_host().edit_disk(disk => { disk.free_bytes = 0 })
-    expect clients.upload(ann, "filler", [("a.js", "filler")]).status() == 507
+    use_up(:disk, ann)
 
     body = json.object().put("reason", "a".repeat(2_000)).finish()
     expect condemn_copies_of(rae, "trick 0", body).status() == 507

@@ -8,8 +8,8 @@ import server/scenarios {
 import server/two_worlds
 import ./bundle
 import ./clients {
-  admin, blaming, clearing, log_in, reversing, send_reversal, send_verdict, sign_up, upload,
-  with_server,
+  admin, blaming, clearing, log_in, reversing, send_reversal, send_trust, send_verdict, sign_up,
+  trust_file, upload, with_server,
 }
 
 with scenarios
@@ -20,7 +20,7 @@ fn set_up_customer(name: Str) -> Customer {
   id = upload(owner, "{name} sale", [("{name}.js", "script of {name}")]).text_at("id")
   _ = owner.get("/bundles/{id}/files/{name}.js")
   _ = owner.get("/ads/{id}/files/{name}.js")
-  _ = admin().put("/review/trusted/{bundle.digest_of(name)}", `{}`)
+  trust_file(admin(), name)
   _ = clients.ask_preview(admin(), id, blaming(["script of {name}"]))
   _ = clients.ask_preview(admin(), id, clearing)
   _ = clients.ask_preview(admin(), id, reversing)
@@ -194,8 +194,8 @@ test "only reviewers can tell how strong the evidence against a held bundle is" 
     (ann, rae) = (sign_up("ann"), admin())
     clients.judge(rae, clients.submit(ann, ["script", "logo"]), "condemned")
     _ = clients.submit(ann, ["script", "logo", "picture"])
-    path = "/review/trusted/{bundle.digest_of("logo")}"
-    _ = worlds.secretly(owner: rae, outsiders: [ann, anonymous()], () => rae.put(path, `{}`))
+    logo = bundle.digest_of("logo")
+    _ = worlds.secretly(owner: rae, outsiders: [ann, anonymous()], () => send_trust(rae, logo))
   })
 }
 

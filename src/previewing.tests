@@ -2,7 +2,8 @@ import tasks
 import server/scenarios { Reply, anonymous }
 import ./clients {
   admin, ask_preview, blame, blaming, clearing, condemning, expect_scored, judge, replacing,
-  reversing, send_reversal, send_verdict, sign_up, submit, submit_copies, undo_verdict, with_server,
+  reversing, send_reversal, send_verdict, sign_up, submit, submit_copies, undo_verdict,
+  upload_copies, with_server,
 }
 import ./fixtures { add_bundle }
 
@@ -44,7 +45,7 @@ test "a preview shows what a reversal releases" {
 test "a preview shows whom each choice of blame would hold, and changes nothing" {
   with_server(() => {
     (ann, rae) = (sign_up("ann"), admin())
-    logos = List.filled_by(3, i => clients.upload(ann, "ad {i}", [("a.png", "logo")]).text_at("id"))
+    logos = upload_copies(ann, 3, [("a.png", "logo")])
     (bo, cy) = (submit(sign_up("bo"), ["script", "logo"]), submit(sign_up("cy"), ["script"]))
 
     whole = ask_preview(rae, bo, condemning)
@@ -63,8 +64,7 @@ test "a preview shows whom each choice of blame would hold, and changes nothing"
 
 test "a preview lists the oldest 200 bundles, and counts them all" {
   with_server(() => {
-    ann = sign_up("ann")
-    ids = List.filled_by(204, i => clients.upload(ann, "{i}", [("a.js", "script")]).text_at("id"))
+    ids = upload_copies(sign_up("ann"), 204)
     _ = submit(sign_up("cy"), ["script"])
     reply = ask_preview(admin(), submit(sign_up("bo"), ["script"]), blaming(["script"]))
     held = json.decode<Preview>(reply.body).would_hold

@@ -4,8 +4,8 @@ import json { Json }
 import sha256
 import server/scenarios { TestClient, anonymous, kill, power_loss, start }
 import ./clients {
-  admin, blaming, clearing, condemning, judge, listed_ids, reversing, send_verdict, sign_up,
-  undo_verdict, upload, with_server,
+  admin, blaming, clearing, condemning, distrust_file, judge, listed_ids, reversing, send_verdict,
+  sign_up, trust_file, undo_verdict, upload, with_server,
 }
 
 type Person = ann | bo | cy
@@ -103,7 +103,6 @@ fn Model.status(self, ad: Ad) -> Text {
 }
 
 fn File.digest(self) -> Text { codec.hex(sha256.sha256(@name)) }
-fn trust_path(file: File) -> Text { "/review/trusted/{file.digest()}" }
 
 data Evidence is Json {
   digest: Text,
@@ -235,11 +234,11 @@ fn Model.act(edit self, action: Action, people: [TestClient], reviewer: TestClie
       ad.blame = []
     }
     :trust(file) => {
-      expect reviewer.put(trust_path(file), `{}`).status() == 200
+      trust_file(reviewer, file.name)
       @trusted.push(file)
     }
     :distrust(file) => {
-      expect reviewer.delete(trust_path(file)).status() == 200
+      distrust_file(reviewer, file.name)
       @trusted.retain(other => other != file)
     }
     :crash => {

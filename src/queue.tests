@@ -1,6 +1,8 @@
 import tasks
 import server/scenarios { TestClient }
-import ./clients { admin, judge, listed_ids, sign_up, submit, with_server }
+import ./clients {
+  admin, judge, listed_ids, sign_up, submit, submit_copies, upload_copies, with_server,
+}
 import ./fixtures { add_bundle, reviewer_tx }
 
 with scenarios
@@ -34,7 +36,7 @@ test "the queue ranks held bundles by score and then by age" {
 test "a widespread file is too weak to hold a bundle, but reviewers can still find it" {
   with_server(() => {
     rae = admin()
-    ids = List.filled_by(12, i => submit(sign_up("shop{i}"), ["library"]))
+    ids = submit_copies(12)
     judge(rae, ids[0], "condemned")
     expect listed_ids(rae, "/review/queue?") == []
     expect listed_ids(rae, "/review/queue?min_score=1") == ids[1..]
@@ -49,7 +51,7 @@ test "a cleared ad that runs with a blamed script is found by that file" {
   with_server(() => {
     (bo, rae) = (sign_up("bo"), admin())
     ann = submit(sign_up("ann"), ["script"])
-    logos = List.filled_by(205, i => clients.upload(bo, "{i}", [("a.png", "logo")]).text_at("id"))
+    logos = upload_copies(bo, 205, [("a.png", "logo")])
     (cy, dee) = (submit(sign_up("cy"), ["script", "script"]), submit(sign_up("dee"), ["script"]))
     for id in [ann] + logos { judge(rae, id, "cleared") }
     clients.blame(rae, dee, ["script"])

@@ -2,9 +2,9 @@ import tasks
 import server/scenarios { kill, start }
 import ./bundle { digest_of }
 import ./clients {
-  admin, blame, blaming, clearing, condemning, expect_refused, expect_scored, in_evidence, judge,
-  replacing, reversing, send_reversal, send_verdict, sign_up, statuses, submit, submit_copies,
-  undo_verdict, with_field, with_server,
+  admin, blame, blaming, clearing, condemning, distrust_file, expect_refused, expect_scored,
+  in_evidence, judge, replacing, reversing, send_distrust, send_reversal, send_trust, send_verdict,
+  sign_up, statuses, submit, submit_copies, trust_file, undo_verdict, with_field, with_server,
 }
 
 with scenarios
@@ -80,7 +80,7 @@ test "a trusted file doesn't count, for as long as it's trusted" {
   with_server(() => {
     (ann, rae) = (sign_up("ann"), admin())
     library = bundle.digest_of("library")
-    expect rae.put("/review/trusted/{library}", `{"reason":"a common player"}`).status() == 200
+    expect send_trust(rae, library, `{"reason":"a common player"}`).status() == 200
     expect rae.get("/review/trusted").text_at("files.0.trusted.reason") == "a common player"
 
     judge(rae, submit(ann, ["library", "trick"]), "condemned")
@@ -89,13 +89,13 @@ test "a trusted file doesn't count, for as long as it's trusted" {
     expect rae.get("/review/bundles/{others[1]}").int_at("evidence.size") == 1
     expect rae.get("/review/files/{library}").int_at("weight") == 0
 
-    expect rae.delete("/review/trusted/{library}").int_at("weight") == 100
+    expect send_distrust(rae, library).int_at("weight") == 100
     expect statuses(rae, others) == ["held", "held"]
     expect rae.get("/review/trusted").int_at("files.size") == 0
 
-    expect ann.put("/review/trusted/{library}", `{}`).status() == 403
-    expect rae.put("/review/trusted/{library.upper_ascii()}", `{}`).status() == 404
-    expect rae.put("/review/trusted/{library}", `{}`).status() == 200
+    expect send_trust(ann, library).status() == 403
+    expect send_trust(rae, library.upper_ascii()).status() == 404
+    trust_file(rae, "library")
     expect statuses(rae, others) == ["unreviewed", "held"]
   })
 }
@@ -226,7 +226,7 @@ test "a reviewer may judge others' bundles and trust files, even if that release
     match each("clear", "undo", "trust") {
       "clear" => judge(rae, original, "cleared")
       "undo" => undo_verdict(rae, original)
-      else => expect rae.put("/review/trusted/{bundle.digest_of("script")}", `{}`).status() == 200
+      else => trust_file(rae, "script")
     }
 
     expect_scored(rae, [own], 0, "unreviewed")
@@ -246,10 +246,9 @@ test "a blamed file holds every copy, however common or cleared it is, unless it
     for id in ids[1..4] { judge(rae, id, "cleared") }
     expect_scored(rae, ids[4..], 100, "held")
 
-    trust_path = "/review/trusted/{digest_of("script")}"
-    expect rae.put(trust_path, `{}`).status() == 200
+    trust_file(rae, "script")
     expect_scored(rae, ids[4..], 0, "unreviewed")
-    expect rae.delete(trust_path).status() == 200
+    distrust_file(rae, "script")
     expect_scored(rae, ids[4..], 100, "held")
     kill()
     start([])

@@ -1,8 +1,8 @@
-import runtime
 import tasks
 import server/scenarios { anonymous }
 import ./clients {
-  admin, condemning, judge, send_verdict, sign_up, submit, undo_verdict, with_server,
+  Resource, admin, condemning, distrust_file, judge, send_verdict, sign_up, submit, trust_file,
+  undo_verdict, upload_copies, use_up, with_server,
 }
 import ./fixtures
 import ./decisions
@@ -58,11 +58,7 @@ test "a bad ad can be stopped when the disk is full" {
   with_server(() => {
     (ann, rae) = (sign_up("ann"), admin())
     id = submit(ann, ["trick"])
-
-    // `set_disk_fault(:full)` would fail every write, even in the space that the store has
-    // reserved.
-    scenarios.main_host().edit_disk(disk => { disk.free_bytes = 0 })
-    expect clients.upload(ann, "filler", [("a.js", "filler")]).status() == 507
+    use_up(:disk, ann)
     judge(rae, id, "condemned")
     expect not is_served(id)
   })
@@ -142,29 +138,20 @@ test "whatever fails, a verdict and its holds take effect together" {
   })
 }
 
-type Resource = disk | memory
-
-fn use_up(resource: Resource, advertiser: scenarios.TestClient) {
-  match resource {
-    :disk => scenarios.main_host().edit_disk(disk => { disk.free_bytes = 0 })
-    :memory => runtime.simulate_memory_shortage(true)
-  }
-
-  expect clients.upload(advertiser, "filler", [("a.js", "filler")]).status() == 507
-}
-
 test "a reviewer can log in and change any decision when the disk or the memory is full" {
   resource = each(Resource.all)
   with_server(() => {
     ann = sign_up("ann")
     (original, related) = (submit(ann, ["trick"]), submit(ann, ["trick", "picture"]))
     use_up(resource, ann)
-    (rae, trust_path) = (admin(), "/review/trusted/{bundle.digest_of("trick")}")
+    rae = admin()
     preview = clients.ask_preview(rae, original, condemning)
     expect preview.int_at("would_hold.count") == 1
     judge(rae, original, "condemned")
-    expect rae.put(trust_path, `{}`).status() == 200 and is_served(related)
-    expect rae.delete(trust_path).status() == 200 and not is_served(related)
+    trust_file(rae, "trick")
+    expect is_served(related)
+    distrust_file(rae, "trick")
+    expect not is_served(related)
     judge(rae, related, "cleared")
     undo_verdict(rae, related)
     expect not is_served(related)
@@ -176,7 +163,7 @@ test "the largest bundles can be judged when the disk or the memory is full" {
   with_server(() => {
     (ann, rae) = (sign_up("ann"), admin())
     files = List.filled_by(200, i => ("{i}.js", "trick {i}"))
-    ids = ["one", "two"].map(name => clients.upload(ann, name, files).text_at("id"))
+    ids = upload_copies(ann, 2, files)
     use_up(resource, ann)
     for ruling in ["cleared", "condemned"] {
       for id in ids { judge(rae, id, ruling) }
