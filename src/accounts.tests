@@ -1,4 +1,5 @@
 import json { Json }
+import tasks
 import server/scenarios { TestClient, anonymous }
 import ./clients { admin, id_of, new_reviewer, role_path, sign_up, start_with_admin, with_server }
 
@@ -20,6 +21,37 @@ fn all_listed(client: TestClient, limit: Int = 50) -> List<Listed> {
     found.extend(page.reviewers)
     cursor = page.next else return found
   }
+}
+
+test "only an admin appoints and dismisses reviewers" {
+  with_server(() => {
+    (chief, rita, bo) = (admin(), sign_up("rita"), sign_up("bo"))
+    expect rita.put(role_path("rita"), "").status() == 403
+    expect chief.put("/reviewers/nobody", "").status() == 404
+    expect chief.put(role_path("rita"), "").status() == 204
+
+    expect rita.put(role_path("bo"), "").status() == 403
+    id = clients.submit(bo, ["script"])
+    clients.judge(rita, id, "condemned")
+
+    expect chief.delete(role_path("rita")).status() == 204
+    expect clients.send_reversal(rita, id).status() == 403
+    expect clients.statuses(chief, [id]) == ["condemned"]
+  })
+}
+
+test "a reviewer who's dismissed while clearing a bundle either clears it or is refused" {
+  with_server(() => {
+    (chief, rita) = (admin(), new_reviewer("rita"))
+    (id, path) = (clients.submit(chief, ["script"]), role_path("rita"))
+    replies = simulate(only: [], () => tasks.map_index(2, i => {
+      if i == 0 { chief.delete(path) } else { clients.send_verdict(rita, id, clients.clearing) }
+    }))
+
+    expect replies[0].status() == 204
+    is_cleared = clients.statuses(chief, [id]) == ["cleared"]
+    expect replies[1].status() == if is_cleared { 200 } else { 403 }
+  })
 }
 
 test "a new admin retires a leaked one for good" {

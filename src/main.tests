@@ -8,8 +8,7 @@ import server/scenarios {
 import server/two_worlds
 import ./bundle
 import ./clients {
-  admin, blaming, clearing, log_in, reversing, send_reversal, send_trust, send_verdict, sign_up,
-  trust_file, upload, with_server,
+  admin, blaming, clearing, log_in, reversing, send_trust, sign_up, trust_file, upload, with_server,
 }
 
 with scenarios
@@ -204,41 +203,5 @@ test "a file that's already stored is written like a new one, so that speed does
     _ = upload(sign_up("ann"), "sale", [("a.js", "shared script")])
     _ = upload(sign_up("bo"), "guess", [("a.js", "shared script")])
     expect count_writes_containing("shared script") == 2
-  })
-}
-
-test "only an admin appoints and dismisses reviewers" {
-  with_server(() => {
-    joined = anonymous().post("/join", "name=rae&password=rae+password", :form)
-    (rae, path) = (log_in("rae"), "/reviewers/{joined.text_at("id")}")
-    expect rae.put(path, "").status() == 403
-    expect admin().put("/reviewers/nobody", "").status() == 404
-    expect admin().put(path, "").status() == 204
-
-    friend = anonymous().post("/join", "name=bo&password=bo+password", :form).text_at("id")
-    expect rae.put("/reviewers/{friend}", "").status() == 403
-    id = clients.submit(log_in("bo"), ["script"])
-    clients.judge(rae, id, "condemned")
-
-    expect admin().delete(path).status() == 204
-    expect send_reversal(rae, id).status() == 403
-    expect clients.statuses(admin(), [id]) == ["condemned"]
-  })
-}
-
-test "a reviewer who's dismissed while clearing a bundle either clears it or is refused" {
-  with_server(() => {
-    joined = anonymous().post("/join", "name=rae&password=rae+password", :form)
-    (chief, rae, path) = (admin(), log_in("rae"), "/reviewers/{joined.text_at("id")}")
-    expect chief.put(path, "").status() == 204
-    id = clients.submit(chief, ["script"])
-    replies = simulate(only: [], () => tasks.map_index(2, i => {
-      if i == 0 { return chief.delete(path) }
-      send_verdict(rae, id, clearing)
-    }))
-
-    expect replies[0].status() == 204
-    is_cleared = clients.statuses(chief, [id]) == ["cleared"]
-    expect replies[1].status() == if is_cleared { 200 } else { 403 }
   })
 }
