@@ -127,7 +127,7 @@ const awkward_contents: List<List<u8>> = [
 
 test "any bytes come back unchanged by every route, after a power loss" (content: List<u8>) {
   with_server(() => {
-    (ann, rae) = (sign_up("ann"), admin())
+    (ann, chief) = (sign_up("ann"), admin())
     contents = awkward_contents + [content]
 
     // The paths are in descending order, so sorting them moves each away from its part of the form.
@@ -137,7 +137,7 @@ test "any bytes come back unchanged by every route, after a power loss" (content
     start([])
     for (path, sent) in files {
       expect ann.get("/bundles/{id}/files/{path}").bytes() == sent
-      expect rae.get("/review/bundles/{id}/files/{path}").bytes() == sent
+      expect chief.get("/review/bundles/{id}/files/{path}").bytes() == sent
       expect anonymous().get("/ads/{id}/files/{path}").bytes() == sent
     }
   })
@@ -190,11 +190,11 @@ test "nobody else can tell that Ann has a held bundle" {
 test "only reviewers can tell how strong the evidence against a held bundle is" {
   set_time_limit(5m)
   two_worlds.run(with_server, worlds => {
-    (ann, rae) = (sign_up("ann"), admin())
-    clients.judge(rae, clients.submit(ann, ["script", "logo"]), "condemned")
+    (ann, chief) = (sign_up("ann"), admin())
+    clients.judge(chief, clients.submit(ann, ["script", "logo"]), "condemned")
     _ = clients.submit(ann, ["script", "logo", "picture"])
     logo = bundle.digest_of("logo")
-    _ = worlds.secretly(owner: rae, outsiders: [ann, anonymous()], () => send_trust(rae, logo))
+    _ = worlds.secretly(owner: chief, outsiders: [ann, anonymous()], () => send_trust(chief, logo))
   })
 }
 

@@ -44,7 +44,7 @@ const logo = "logo".repeat(512)
 test "a good upload mends a damaged copy, for every bundle that has it" {
   kind = each(Damage.cut(100), Damage.change_byte(1_000), Damage.delete, Damage.delete_folder)
   with_server(() => {
-    (ann, bo, rae) = (sign_up("ann"), sign_up("bo"), admin())
+    (ann, bo, chief) = (sign_up("ann"), sign_up("bo"), admin())
     hers = upload(ann, "sale", [("logo.png", logo)]).text_at("id")
     scenarios.send_sigterm()
     damage(stored_paths()[0], kind)
@@ -59,8 +59,8 @@ test "a good upload mends a damaged copy, for every bundle that has it" {
         start([])
       }
 
-      expect_whole(bo, rae, reply.text_at("id"), "mine.png", logo)
-      expect_whole(ann, rae, hers, "logo.png", logo)
+      expect_whole(bo, chief, reply.text_at("id"), "mine.png", logo)
+      expect_whole(ann, chief, hers, "logo.png", logo)
     }
 
     wait(1m)
@@ -70,19 +70,19 @@ test "a good upload mends a damaged copy, for every bundle that has it" {
 
 test "a repeated upload mends its file, and releases nothing" {
   with_server(() => {
-    (cy, rae) = (sign_up("cy"), admin())
+    (cy, chief) = (sign_up("cy"), admin())
     original = submit(sign_up("bo"), ["script"])
-    clients.blame(rae, original, ["script"])
+    clients.blame(chief, original, ["script"])
     held = submit(cy, ["script"])
-    report = rae.get("/review/bundles/{original}").body
+    report = chief.get("/review/bundles/{original}").body
     damage(stored_paths()[0], :delete)
 
     again = upload(cy, "script", [("0.js", "script")])
     expect again.status() == 200 and again.text_at("id") == held
     expect again.text_at("status") == "held"
-    expect rae.get("/review/bundles/{original}").body == report
+    expect chief.get("/review/bundles/{original}").body == report
     for id in [original, held] {
-      expect rae.get("/review/bundles/{id}/files/0.js").body == "script"
+      expect chief.get("/review/bundles/{id}/files/0.js").body == "script"
       expect anonymous().get("/ads/{id}/files/0.js").status() == 404
     }
   })
@@ -105,11 +105,11 @@ type Steps = List<Step> where it.size <= 10
 data Sent { id: Text, owner: Person, contents: [Content; 2] }
 
 // Each of these files comes back from every bundle that has it.
-fn expect_all_whole(bundles: [Sent], wanted: [Content], people: [TestClient], rae: TestClient) {
+fn expect_all_whole(bundles: [Sent], wanted: [Content], people: [TestClient], chief: TestClient) {
   for sent in bundles {
     for i, content in sent.contents {
       if wanted.has(content) {
-        expect_whole(people[Int(sent.owner)], rae, sent.id, "{i}.js", content.text)
+        expect_whole(people[Int(sent.owner)], chief, sent.id, "{i}.js", content.text)
       }
     }
   }
@@ -125,7 +125,7 @@ fn swap_copies(one: Str, other: Str) {
 fn expect_uploads_come_back(steps: [Step]) {
   opening: List<Step> = [:upload(:ann, [:empty, :script]), :upload(:ann, [:other_script, :picture])]
   with_server(() => {
-    (people, rae) = (Person.all.map(person => sign_up(person.name)), admin())
+    (people, chief) = (Person.all.map(person => sign_up(person.name)), admin())
     var bundles = List<Sent>()
     for step in opening + steps + opening {
       paths = stored_paths()
@@ -134,7 +134,7 @@ fn expect_uploads_come_back(steps: [Step]) {
           files = List.filled_by(contents.size, i => ("{i}.js", copy contents[i].text))
           id = upload(people[Int(owner)], "{contents}", files).text_at("id")
           bundles.push_unique(Sent { id, owner, contents })
-          expect_all_whole(bundles, contents, people, rae)
+          expect_all_whole(bundles, contents, people, chief)
           wait(5s)  // A copy that's no longer needed is deleted after the reply.
         }
         :damage(number, kind) => if not paths.is_empty() {
@@ -150,7 +150,7 @@ fn expect_uploads_come_back(steps: [Step]) {
       }
     }
 
-    expect_all_whole(bundles, Content.all, people, rae)
+    expect_all_whole(bundles, Content.all, people, chief)
     expect stored_paths().size == Content.all.size
   })
 }
@@ -186,7 +186,7 @@ test "a whole copy is left alone, so it stays on its first uploader's quota" {
 
 test "uploads that mend a file at the same time leave one whole copy" {
   with_server(() => {
-    (people, rae) = ([sign_up("ann"), sign_up("bo")], admin())
+    (people, chief) = ([sign_up("ann"), sign_up("bo")], admin())
     _ = submit(people[0], ["script"])
     damage(stored_paths()[0], :change_byte(0))
     replies = simulate(only: [], () => tasks.map_index(2, i => {
@@ -196,21 +196,21 @@ test "uploads that mend a file at the same time leave one whole copy" {
     wait(1m)
     expect stored_paths().size == 1
     for i, reply in replies {
-      expect_whole(people[i], rae, reply.text_at("id"), "b.js", "script")
+      expect_whole(people[i], chief, reply.text_at("id"), "b.js", "script")
     }
   })
 }
 
 test "whatever fails while a copy is mended, an accepted upload comes back" {
   with_server(() => {
-    (ann, bo, rae) = (sign_up("ann"), sign_up("bo"), admin())
+    (ann, bo, chief) = (sign_up("ann"), sign_up("bo"), admin())
     hers = submit(ann, ["script"])
     damage(stored_paths()[0], :change_byte(0))
     first = simulate(() => upload(bo, "sale", [("a.js", "script")]))
-    if first.end is :status(201) { expect_whole(ann, rae, hers, "0.js", "script") }
+    if first.end is :status(201) { expect_whole(ann, chief, hers, "0.js", "script") }
 
     his = upload(bo, "sale", [("a.js", "script")]).text_at("id")
-    expect_whole(bo, rae, his, "a.js", "script")
-    expect_whole(ann, rae, hers, "0.js", "script")
+    expect_whole(bo, chief, his, "a.js", "script")
+    expect_whole(ann, chief, hers, "0.js", "script")
   })
 }

@@ -71,10 +71,10 @@ fn flood(senders: [TestClient], meanwhile: concurrent fn()) {
 test "a flood of uploads is turned away, while downloads and verdicts go on" {
   set_time_limit(2m)
   with_server(() => {
-    (id, rae) = (clients.submit(sign_up("ann"), ["script"]), clients.admin().with_timeout(2s))
+    (id, chief) = (clients.submit(sign_up("ann"), ["script"]), clients.admin().with_timeout(2s))
     flood(List.filled_by(10, i => sign_up("shop{i}")), () => {
-      expect rae.get("/ads/{id}/files/0.js").body == "script"
-      clients.judge(rae, id, "condemned")
+      expect chief.get("/ads/{id}/files/0.js").body == "script"
+      clients.judge(chief, id, "condemned")
     })
   })
 }

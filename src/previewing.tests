@@ -23,40 +23,40 @@ fn expect_listed(reply: Reply, list: Str, ids: [Text], advertisers: Int, score: 
 
 test "a preview shows what a reversal releases" {
   with_server(() => {
-    (ids, rae) = (submit_copies(12), admin())
-    judge(rae, ids[0], "condemned")
+    (ids, chief) = (submit_copies(12), admin())
+    judge(chief, ids[0], "condemned")
     last = submit(sign_up("ann"), ["script"])
-    blame(rae, last, ["script"])
-    expect_scored(rae, ids[1..], 100, "held")
+    blame(chief, last, ["script"])
+    expect_scored(chief, ids[1..], 100, "held")
 
-    script = rae.get("/review/files/{bundle.digest_of("script")}")
+    script = chief.get("/review/files/{bundle.digest_of("script")}")
     expect script.int_at("advertisers_when_condemned") == 12
     expect script.int_at("condemned_bundles") == 2 and script.int_at("blamed_bundles") == 1
     expect script.text_at("sources.0") == last
 
-    reply = ask_preview(rae, last, reversing)
+    reply = ask_preview(chief, last, reversing)
     expect reply.text_at("status") == "unreviewed" and reply.json_at("would_hold") == nobody
     expect_listed(reply, "would_release", ids[1..], advertisers: 11, score: 47)
-    undo_verdict(rae, last)
-    expect_scored(rae, ids[1..] + [last], 47, "unreviewed")
+    undo_verdict(chief, last)
+    expect_scored(chief, ids[1..] + [last], 47, "unreviewed")
   })
 }
 
 test "a preview shows whom each choice of blame would hold, and changes nothing" {
   with_server(() => {
-    (ann, rae) = (sign_up("ann"), admin())
+    (ann, chief) = (sign_up("ann"), admin())
     logos = upload_copies(ann, 3, [("a.png", "logo")])
     (bo, cy) = (submit(sign_up("bo"), ["script", "logo"]), submit(sign_up("cy"), ["script"]))
 
-    whole = ask_preview(rae, bo, condemning)
+    whole = ask_preview(chief, bo, condemning)
     expect whole.text_at("status") == "condemned" and whole.json_at("would_release") == nobody
     expect_listed(whole, "would_hold", logos + [cy], advertisers: 2, score: 90)
-    narrow = ask_preview(rae, bo, blaming(["script"]))
+    narrow = ask_preview(chief, bo, blaming(["script"]))
     expect_listed(narrow, "would_hold", [cy], advertisers: 1, score: 100)
-    expect_scored(rae, logos + [bo, cy], 0, "unreviewed")
+    expect_scored(chief, logos + [bo, cy], 0, "unreviewed")
 
-    blame(rae, bo, ["script"])
-    moved = ask_preview(rae, bo, replacing(blaming(["logo"])))
+    blame(chief, bo, ["script"])
+    moved = ask_preview(chief, bo, replacing(blaming(["logo"])))
     expect_listed(moved, "would_hold", logos, advertisers: 1, score: 100)
     expect_listed(moved, "would_release", [cy], advertisers: 1, score: 0)
   })
@@ -76,13 +76,13 @@ test "a preview lists the oldest 200 bundles, and counts them all" {
 test "a preview is refused to whoever couldn't make that decision" {
   body = each(Text(clearing), reversing, blaming([]))
   with_server(() => {
-    (bo, rae) = (sign_up("bo"), admin())
-    (id, own) = (submit(bo, ["script"]), submit(rae, ["script"]))
+    (bo, chief) = (sign_up("bo"), admin())
+    (id, own) = (submit(bo, ["script"]), submit(chief, ["script"]))
     for (client, target, status) in [
       (anonymous(), id, 401),
       (bo, id, 403),
-      (rae, own, 403),
-      (rae, "nothing", 404),
+      (chief, own, 403),
+      (chief, "nothing", 404),
     ] {
       real = if body == reversing {
         send_reversal(client, target)
@@ -97,12 +97,15 @@ test "a preview is refused to whoever couldn't make that decision" {
 
 test "a preview that races a verdict sees all of it or none" {
   with_server(() => {
-    (ann, rae) = (sign_up("ann"), admin())
+    (ann, chief) = (sign_up("ann"), admin())
     (script, logo) = (submit(ann, ["script"]), submit(ann, ["logo"]))
     both = submit(ann, ["script", "logo"])
     replies = simulate(only: [], () => tasks.map_index(2, i => {
-      if i == 0 { return ask_preview(rae, both, replacing(blaming(["logo"]))) }
-      send_verdict(rae, both, blaming(["script"]))
+      if i == 0 {
+        return ask_preview(chief, both, replacing(blaming(["logo"])))
+      }
+
+      send_verdict(chief, both, blaming(["script"]))
     }))
 
     expect_listed(replies[0], "would_hold", [logo], advertisers: 1, score: 100)
@@ -110,7 +113,7 @@ test "a preview that races a verdict sees all of it or none" {
       expect_listed(replies[0], "would_release", [script], advertisers: 1, score: 0)
     }
 
-    expect clients.statuses(rae, [script, logo]) == ["held", "unreviewed"]
+    expect clients.statuses(chief, [script, logo]) == ["held", "unreviewed"]
   })
 }
 

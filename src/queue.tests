@@ -9,37 +9,37 @@ with scenarios
 
 test "the queue ranks held bundles by score and then by age" {
   with_server(() => {
-    (ann, rae) = (sign_up("ann"), admin())
-    expect listed_ids(rae, "/review/queue?") == []
+    (ann, chief) = (sign_up("ann"), admin())
+    expect listed_ids(chief, "/review/queue?") == []
 
     (first, second) = (submit(ann, ["a", "b"]), submit(ann, ["c"]))
     (has_a, has_c) = (submit(ann, ["a"]), submit(ann, ["c", "d"]))
     (has_both, innocent) = (submit(ann, ["b", "a", "a"]), submit(ann, ["d"]))
-    for id in [first, second] { judge(rae, id, "condemned") }
+    for id in [first, second] { judge(chief, id, "condemned") }
 
     for limit in 1..=4 {
-      expect listed_ids(rae, "/review/queue?limit={limit}") == [has_both, has_a, has_c]
+      expect listed_ids(chief, "/review/queue?limit={limit}") == [has_both, has_a, has_c]
     }
 
-    expect listed_ids(rae, "/review/queue?related_to={first}") == [has_both, has_a]
-    expect listed_ids(rae, "/review/queue?min_score=200") == [has_both]
-    expect listed_ids(rae, "/review/queue?min_score=201") == []
-    expect rae.get("/review/queue?related_to=nothing").status() == 404
-    expect rae.get("/review/queue?from=nonsense").status() == 400
+    expect listed_ids(chief, "/review/queue?related_to={first}") == [has_both, has_a]
+    expect listed_ids(chief, "/review/queue?min_score=200") == [has_both]
+    expect listed_ids(chief, "/review/queue?min_score=201") == []
+    expect chief.get("/review/queue?related_to=nothing").status() == 404
+    expect chief.get("/review/queue?from=nonsense").status() == 400
 
-    expect listed_ids(rae, "/review/bundles?limit=4").size == 6
-    expect listed_ids(rae, "/review/bundles?status=condemned&limit=1") == [second, first]
-    expect listed_ids(rae, "/review/bundles?status=unreviewed") == [innocent]
+    expect listed_ids(chief, "/review/bundles?limit=4").size == 6
+    expect listed_ids(chief, "/review/bundles?status=condemned&limit=1") == [second, first]
+    expect listed_ids(chief, "/review/bundles?status=unreviewed") == [innocent]
   })
 }
 
 test "a widespread file is too weak to hold a bundle, but reviewers can still find it" {
   with_server(() => {
-    rae = admin()
+    chief = admin()
     ids = submit_copies(12)
-    judge(rae, ids[0], "condemned")
-    expect listed_ids(rae, "/review/queue?") == []
-    expect listed_ids(rae, "/review/queue?min_score=1") == ids[1..]
+    judge(chief, ids[0], "condemned")
+    expect listed_ids(chief, "/review/queue?") == []
+    expect listed_ids(chief, "/review/queue?min_score=1") == ids[1..]
   })
 }
 
@@ -49,24 +49,24 @@ fn first_page(reviewer: TestClient, query: Str) -> Summaries {
 
 test "a cleared ad that runs with a blamed script is found by that file" {
   with_server(() => {
-    (bo, rae) = (sign_up("bo"), admin())
+    (bo, chief) = (sign_up("bo"), admin())
     ann = submit(sign_up("ann"), ["script"])
     logos = upload_copies(bo, 205, [("a.png", "logo")])
     (cy, dee) = (submit(sign_up("cy"), ["script", "script"]), submit(sign_up("dee"), ["script"]))
-    for id in [ann] + logos { judge(rae, id, "cleared") }
-    clients.blame(rae, dee, ["script"])
+    for id in [ann] + logos { judge(chief, id, "cleared") }
+    clients.blame(chief, dee, ["script"])
 
     script = "file={bundle.digest_of("script")}"
-    cleared = first_page(rae, "{script}&status=cleared")
+    cleared = first_page(chief, "{script}&status=cleared")
     expect cleared.bundles.map(it => (it.id, it.score)) == [(ann, 100)] and cleared.next is none
-    clients.expect_scored(rae, [ann], 100, "cleared")
+    clients.expect_scored(chief, [ann], 100, "cleared")
 
-    expect first_page(rae, script).bundles.map(it => it.id) == [dee, cy, ann]
-    expect listed_ids(rae, "/review/bundles?{script}&limit=1") == [dee, cy, ann]
-    expect listed_ids(rae, "/review/bundles?{script}&status=held") == [cy]
-    expect rae.get("/review/bundles?file={bundle.digest_of("unknown")}").body == `{"bundles":[]}`
+    expect first_page(chief, script).bundles.map(it => it.id) == [dee, cy, ann]
+    expect listed_ids(chief, "/review/bundles?{script}&limit=1") == [dee, cy, ann]
+    expect listed_ids(chief, "/review/bundles?{script}&status=held") == [cy]
+    expect chief.get("/review/bundles?file={bundle.digest_of("unknown")}").body == `{"bundles":[]}`
     for malformed in ["zz", "", bundle.digest_of("script").upper_ascii()] {
-      expect rae.get("/review/bundles?file={malformed}").status() == 400
+      expect chief.get("/review/bundles?file={malformed}").status() == 400
     }
   })
 }

@@ -11,187 +11,187 @@ with scenarios
 
 test "a banned ad that returns under another account is held, and reviewers see why" {
   with_server(() => {
-    (ann, bo, rae) = (sign_up("ann"), sign_up("bo"), admin())
+    (ann, bo, chief) = (sign_up("ann"), sign_up("bo"), admin())
     original = submit(ann, ["trick", "logo"])
     honest = submit(bo, ["shoes"])
-    judge(rae, original, "condemned")
+    judge(chief, original, "condemned")
 
     comeback = submit(bo, ["new logo", "padding", "more padding", "trick"])
-    expect statuses(rae, [original, honest, comeback]) == ["condemned", "unreviewed", "held"]
+    expect statuses(chief, [original, honest, comeback]) == ["condemned", "unreviewed", "held"]
 
-    report = rae.get("/review/bundles/{comeback}")
+    report = chief.get("/review/bundles/{comeback}")
     expect report.int_at("score") == 100 and report.int_at("evidence.size") == 1
     expect report.text_at("evidence.0.digest") == report.text_at("files.3.digest")
     expect report.text_at("evidence.0.sources.0") == original
-    expect rae.get("/review/bundles/{comeback}/files/3.js").body == "trick"
+    expect chief.get("/review/bundles/{comeback}/files/3.js").body == "trick"
     expect bo.get("/review/bundles/{comeback}").status() == 403
   })
 }
 
 test "suspicion doesn't spread from a bundle that's merely held" {
   with_server(() => {
-    (ann, rae) = (sign_up("ann"), admin())
+    (ann, chief) = (sign_up("ann"), admin())
     chain = [submit(ann, ["a"]), submit(ann, ["a", "b"]), submit(ann, ["b"])]
-    judge(rae, chain[0], "condemned")
-    expect statuses(rae, chain) == ["condemned", "held", "unreviewed"]
-    judge(rae, chain[1], "condemned")
-    expect statuses(rae, chain) == ["condemned", "condemned", "held"]
+    judge(chief, chain[0], "condemned")
+    expect statuses(chief, chain) == ["condemned", "held", "unreviewed"]
+    judge(chief, chain[1], "condemned")
+    expect statuses(chief, chain) == ["condemned", "condemned", "held"]
   })
 }
 
 test "reversing a condemnation releases only what the other one doesn't hold" {
   with_server(() => {
-    (ann, rae) = (sign_up("ann"), admin())
+    (ann, chief) = (sign_up("ann"), admin())
     (first, second) = (submit(ann, ["a", "both"]), submit(ann, ["b", "both"]))
     others = [submit(ann, ["a"]), submit(ann, ["b"]), submit(ann, ["both"])]
-    for id in [first, second] { judge(rae, id, "condemned") }
-    expect statuses(rae, others) == ["held", "held", "held"]
+    for id in [first, second] { judge(chief, id, "condemned") }
+    expect statuses(chief, others) == ["held", "held", "held"]
 
-    undo_verdict(rae, first)
-    expect statuses(rae, others) == ["unreviewed", "held", "held"]
-    expect statuses(rae, [first]) == ["held"]
+    undo_verdict(chief, first)
+    expect statuses(chief, others) == ["unreviewed", "held", "held"]
+    expect statuses(chief, [first]) == ["held"]
   })
 }
 
 test "clearances discount a file, until they're reversed" {
   with_server(() => {
-    (original, rae) = (submit(sign_up("ann"), ["script"]), admin())
-    judge(rae, original, "condemned")
+    (original, chief) = (submit(sign_up("ann"), ["script"]), admin())
+    judge(chief, original, "condemned")
     ids = [original] + submit_copies(4)
-    for id in ids[2..] { judge(rae, id, "cleared") }
-    expect statuses(rae, ids) == ["condemned", "unreviewed", "cleared", "cleared", "cleared"]
-    undo_verdict(rae, ids[4])
-    expect statuses(rae, ids) == ["condemned", "held", "cleared", "cleared", "held"]
+    for id in ids[2..] { judge(chief, id, "cleared") }
+    expect statuses(chief, ids) == ["condemned", "unreviewed", "cleared", "cleared", "cleared"]
+    undo_verdict(chief, ids[4])
+    expect statuses(chief, ids) == ["condemned", "held", "cleared", "cleared", "held"]
   })
 }
 
 test "a verdict needs a bundle and a ruling, and keeps its reason" {
   with_server(() => {
-    (id, rae) = (submit(sign_up("ann"), ["a"]), admin())
-    expect send_verdict(rae, "nothing", clearing).status() == 404
-    expect send_reversal(rae, "nothing").status() == 404
-    expect send_verdict(rae, id, `{"ruling":"held"}`).status() == 400
-    expect send_verdict(rae, id, `{"ruling":"cleared","reason":"fine"}`).text_at("verdict.reason")
+    (id, chief) = (submit(sign_up("ann"), ["a"]), admin())
+    expect send_verdict(chief, "nothing", clearing).status() == 404
+    expect send_reversal(chief, "nothing").status() == 404
+    expect send_verdict(chief, id, `{"ruling":"held"}`).status() == 400
+    expect send_verdict(chief, id, `{"ruling":"cleared","reason":"fine"}`).text_at("verdict.reason")
       == "fine"
   })
 }
 
 test "a trusted file doesn't count, for as long as it's trusted" {
   with_server(() => {
-    (ann, rae) = (sign_up("ann"), admin())
+    (ann, chief) = (sign_up("ann"), admin())
     library = bundle.digest_of("library")
-    expect send_trust(rae, library, `{"reason":"a common player"}`).status() == 200
-    expect rae.get("/review/trusted").text_at("files.0.trusted.reason") == "a common player"
+    expect send_trust(chief, library, `{"reason":"a common player"}`).status() == 200
+    expect chief.get("/review/trusted").text_at("files.0.trusted.reason") == "a common player"
 
-    judge(rae, submit(ann, ["library", "trick"]), "condemned")
+    judge(chief, submit(ann, ["library", "trick"]), "condemned")
     others = [submit(ann, ["library", "shoes"]), submit(ann, ["library", "trick", "shoes"])]
-    expect statuses(rae, others) == ["unreviewed", "held"]
-    expect rae.get("/review/bundles/{others[1]}").int_at("evidence.size") == 1
-    expect rae.get("/review/files/{library}").int_at("weight") == 0
+    expect statuses(chief, others) == ["unreviewed", "held"]
+    expect chief.get("/review/bundles/{others[1]}").int_at("evidence.size") == 1
+    expect chief.get("/review/files/{library}").int_at("weight") == 0
 
-    expect send_distrust(rae, library).int_at("weight") == 100
-    expect statuses(rae, others) == ["held", "held"]
-    expect rae.get("/review/trusted").int_at("files.size") == 0
+    expect send_distrust(chief, library).int_at("weight") == 100
+    expect statuses(chief, others) == ["held", "held"]
+    expect chief.get("/review/trusted").int_at("files.size") == 0
 
     expect send_trust(ann, library).status() == 403
-    expect send_trust(rae, library.upper_ascii()).status() == 404
-    trust_file(rae, "library")
-    expect statuses(rae, others) == ["unreviewed", "held"]
+    expect send_trust(chief, library.upper_ascii()).status() == 404
+    trust_file(chief, "library")
+    expect statuses(chief, others) == ["unreviewed", "held"]
   })
 }
 
 test "a second banned advertiser tips a widespread file, until either ban is reversed" {
   with_server(() => {
-    (ids, rae) = (submit_copies(12), admin())
-    judge(rae, ids[0], "condemned")
-    expect_scored(rae, ids[1..], 47, "unreviewed")
-    judge(rae, ids[1], "condemned")
-    expect_scored(rae, ids[2..], 50, "held")
-    undo_verdict(rae, ids[0])
-    expect_scored(rae, ids[..1] + ids[2..], 47, "unreviewed")
+    (ids, chief) = (submit_copies(12), admin())
+    judge(chief, ids[0], "condemned")
+    expect_scored(chief, ids[1..], 47, "unreviewed")
+    judge(chief, ids[1], "condemned")
+    expect_scored(chief, ids[2..], 50, "held")
+    undo_verdict(chief, ids[0])
+    expect_scored(chief, ids[..1] + ids[2..], 47, "unreviewed")
   })
 }
 
 test "twelve banned advertisers count as one" {
   with_server(() => {
-    (ids, rae) = (submit_copies(12), admin())
-    for id in ids { judge(rae, id, "condemned") }
+    (ids, chief) = (submit_copies(12), admin())
+    for id in ids { judge(chief, id, "condemned") }
     reply = clients.upload(sign_up("ann"), "sale", [("a.js", "script")])
     expect reply.status() == 201 and reply.text_at("status") == "held"
 
     comeback = reply.text_at("id")
-    expect_scored(rae, [comeback], 100, "held")
-    expect in_evidence(rae, comeback, "advertisers_when_condemned") == 12
-    expect in_evidence(rae, comeback, "condemned_advertisers") == 12
+    expect_scored(chief, [comeback], 100, "held")
+    expect in_evidence(chief, comeback, "advertisers_when_condemned") == 12
+    expect in_evidence(chief, comeback, "condemned_advertisers") == 12
 
     lifted = ids[each(0..12)]
-    undo_verdict(rae, lifted)
-    expect_scored(rae, [lifted, comeback], 90, "held")
+    undo_verdict(chief, lifted)
+    expect_scored(chief, [lifted, comeback], 90, "held")
   })
 }
 
 test "one advertiser's banned bundles count once" {
   with_server(() => {
-    (others, ann, rae) = (submit_copies(11), sign_up("ann"), admin())
+    (others, ann, chief) = (submit_copies(11), sign_up("ann"), admin())
     banned = List.filled_by(3, i => submit(ann, ["script", "picture {i}"]))
-    for id in banned { judge(rae, id, "condemned") }
-    expect_scored(rae, others, 47, "unreviewed")
-    expect in_evidence(rae, others[0], "condemned_bundles") == 3
-    expect in_evidence(rae, others[0], "condemned_advertisers") == 1
+    for id in banned { judge(chief, id, "condemned") }
+    expect_scored(chief, others, 47, "unreviewed")
+    expect in_evidence(chief, others[0], "condemned_bundles") == 3
+    expect in_evidence(chief, others[0], "condemned_advertisers") == 1
   })
 }
 
 test "advertisers who came after the first ban count like any other" {
   with_server(() => {
-    rae = admin()
-    for name in ["ann", "bo", "cy"] { judge(rae, submit(sign_up(name), ["script"]), "condemned") }
+    chief = admin()
+    for name in ["ann", "bo", "cy"] { judge(chief, submit(sign_up(name), ["script"]), "condemned") }
     comeback = submit(sign_up("dee"), ["script"])
-    expect_scored(rae, [comeback], 100, "held")
-    expect in_evidence(rae, comeback, "advertisers_when_condemned") == 1
-    expect in_evidence(rae, comeback, "condemned_advertisers") == 3
+    expect_scored(chief, [comeback], 100, "held")
+    expect in_evidence(chief, comeback, "advertisers_when_condemned") == 1
+    expect in_evidence(chief, comeback, "condemned_advertisers") == 3
   })
 }
 
 test "one advertiser's cleared bundles discount a file once, until the last is reversed" {
   with_server(() => {
-    (bo, rae) = (sign_up("bo"), admin())
-    judge(rae, submit(sign_up("ann"), ["script"]), "condemned")
+    (bo, chief) = (sign_up("bo"), admin())
+    judge(chief, submit(sign_up("ann"), ["script"]), "condemned")
     decoys = List.filled_by(3, i => submit(bo, ["script", "picture {i}"]))
     comeback = submit(bo, ["script"])
-    for id in decoys { judge(rae, id, "cleared") }
-    expect_scored(rae, [comeback], 66, "held")
-    expect in_evidence(rae, comeback, "cleared_bundles") == 3
-    expect in_evidence(rae, comeback, "cleared_advertisers") == 1
+    for id in decoys { judge(chief, id, "cleared") }
+    expect_scored(chief, [comeback], 66, "held")
+    expect in_evidence(chief, comeback, "cleared_bundles") == 3
+    expect in_evidence(chief, comeback, "cleared_advertisers") == 1
 
-    judge(rae, submit(sign_up("cy"), ["script"]), "cleared")
-    expect_scored(rae, [comeback], 50, "held")
-    judge(rae, submit(sign_up("dee"), ["script"]), "cleared")
-    expect_scored(rae, [comeback], 40, "unreviewed")
+    judge(chief, submit(sign_up("cy"), ["script"]), "cleared")
+    expect_scored(chief, [comeback], 50, "held")
+    judge(chief, submit(sign_up("dee"), ["script"]), "cleared")
+    expect_scored(chief, [comeback], 40, "unreviewed")
 
-    for id in decoys[..2] { undo_verdict(rae, id) }
-    expect_scored(rae, [comeback], 40, "unreviewed")
-    undo_verdict(rae, decoys[2])
-    expect_scored(rae, [comeback], 50, "held")
+    for id in decoys[..2] { undo_verdict(chief, id) }
+    expect_scored(chief, [comeback], 40, "unreviewed")
+    undo_verdict(chief, decoys[2])
+    expect_scored(chief, [comeback], 50, "held")
     kill()
     start([])
-    expect_scored(rae, [comeback], 50, "held")
+    expect_scored(chief, [comeback], 50, "held")
   })
 }
 
 test "verdicts on one advertiser's bundles all count when they're given at the same time" {
   with_server(() => {
-    (bo, rae) = (sign_up("bo"), admin())
-    judge(rae, submit(sign_up("ann"), ["script"]), "condemned")
+    (bo, chief) = (sign_up("bo"), admin())
+    judge(chief, submit(sign_up("ann"), ["script"]), "condemned")
     ids = List.filled_by(3, i => submit(bo, ["script", "picture {i}"]))
-    judge(rae, ids[0], "cleared")
+    judge(chief, ids[0], "cleared")
     _ = simulate(only: [], () => tasks.map_index(3, i => {
-      if i == 0 { undo_verdict(rae, ids[i]) } else { judge(rae, ids[i], "cleared") }
+      if i == 0 { undo_verdict(chief, ids[i]) } else { judge(chief, ids[i], "cleared") }
     }))
 
-    undo_verdict(rae, ids[1])
-    expect_scored(rae, ids[..2], 66, "held")
-    undo_verdict(rae, ids[2])
-    expect_scored(rae, ids, 100, "held")
+    undo_verdict(chief, ids[1])
+    expect_scored(chief, ids[..2], 66, "held")
+    undo_verdict(chief, ids[2])
+    expect_scored(chief, ids, 100, "held")
   })
 }
 
@@ -219,40 +219,40 @@ test "a reviewer can't lift their own ban, and an admin can't judge their own bu
 
 test "a reviewer may judge others' bundles and trust files, even if that releases their own" {
   with_server(() => {
-    (original, rae) = (submit(sign_up("ann"), ["script"]), admin())
-    own = submit(rae, ["script"])
-    judge(rae, original, "condemned")
-    expect statuses(rae, [own]) == ["held"]
+    (original, chief) = (submit(sign_up("ann"), ["script"]), admin())
+    own = submit(chief, ["script"])
+    judge(chief, original, "condemned")
+    expect statuses(chief, [own]) == ["held"]
     match each("clear", "undo", "trust") {
-      "clear" => judge(rae, original, "cleared")
-      "undo" => undo_verdict(rae, original)
-      else => trust_file(rae, "script")
+      "clear" => judge(chief, original, "cleared")
+      "undo" => undo_verdict(chief, original)
+      else => trust_file(chief, "script")
     }
 
-    expect_scored(rae, [own], 0, "unreviewed")
+    expect_scored(chief, [own], 0, "unreviewed")
   })
 }
 
 test "a blamed file holds every copy, however common or cleared it is, unless it's trusted" {
   with_server(() => {
-    (ids, rae) = (submit_copies(32), admin())
-    judge(rae, ids[0], "condemned")
-    expect_scored(rae, ids[1..], 24, "unreviewed")
-    blame(rae, ids[0], ["script"])
-    expect_scored(rae, ids[1..], 100, "held")
-    expect in_evidence(rae, ids[1], "advertisers_when_condemned") == 32
-    expect in_evidence(rae, ids[1], "blamed_bundles") == 1
+    (ids, chief) = (submit_copies(32), admin())
+    judge(chief, ids[0], "condemned")
+    expect_scored(chief, ids[1..], 24, "unreviewed")
+    blame(chief, ids[0], ["script"])
+    expect_scored(chief, ids[1..], 100, "held")
+    expect in_evidence(chief, ids[1], "advertisers_when_condemned") == 32
+    expect in_evidence(chief, ids[1], "blamed_bundles") == 1
 
-    for id in ids[1..4] { judge(rae, id, "cleared") }
-    expect_scored(rae, ids[4..], 100, "held")
+    for id in ids[1..4] { judge(chief, id, "cleared") }
+    expect_scored(chief, ids[4..], 100, "held")
 
-    trust_file(rae, "script")
-    expect_scored(rae, ids[4..], 0, "unreviewed")
-    distrust_file(rae, "script")
-    expect_scored(rae, ids[4..], 100, "held")
+    trust_file(chief, "script")
+    expect_scored(chief, ids[4..], 0, "unreviewed")
+    distrust_file(chief, "script")
+    expect_scored(chief, ids[4..], 100, "held")
     kill()
     start([])
-    expect_scored(rae, ids[4..], 100, "held")
+    expect_scored(chief, ids[4..], 100, "held")
   })
 }
 
@@ -260,21 +260,21 @@ test "blame spares a bundle's other files, until the condemnation is repeated wi
   with_server(() => {
     ann = submit(sign_up("ann"), ["logo"])
     bo = submit(sign_up("bo"), ["script", "logo"])
-    (cy, rae) = (submit(sign_up("cy"), ["script"]), admin())
-    judge(rae, bo, "condemned")
-    expect_scored(rae, [ann, cy], 90, "held")
+    (cy, chief) = (submit(sign_up("cy"), ["script"]), admin())
+    judge(chief, bo, "condemned")
+    expect_scored(chief, [ann, cy], 90, "held")
 
-    blame(rae, bo, ["script", "script"])
-    expect rae.get("/review/bundles/{bo}").json_at("blame") == json.encode([digest_of("script")])
-    expect_scored(rae, [cy], 100, "held")
-    expect_scored(rae, [ann], 0, "unreviewed")
-    logo = rae.get("/review/files/{digest_of("logo")}")
+    blame(chief, bo, ["script", "script"])
+    expect chief.get("/review/bundles/{bo}").json_at("blame") == json.encode([digest_of("script")])
+    expect_scored(chief, [cy], 100, "held")
+    expect_scored(chief, [ann], 0, "unreviewed")
+    logo = chief.get("/review/files/{digest_of("logo")}")
     expect logo.int_at("condemned_bundles") == 0 and logo.int_at("sources.size") == 0
 
     dee = submit(sign_up("dee"), ["logo"])
-    expect send_verdict(rae, bo, replacing(condemning)).status() == 200
-    expect_scored(rae, [ann, cy, dee], 90, "held")
-    report = rae.get("/review/bundles/{bo}")
+    expect send_verdict(chief, bo, replacing(condemning)).status() == 200
+    expect_scored(chief, [ann, cy, dee], 90, "held")
+    report = chief.get("/review/bundles/{bo}")
     expect not report.body.contains(`"blame"`)
     expect report.int_at("files.0.advertisers") == 2 and report.int_at("files.1.advertisers") == 3
   })
@@ -283,12 +283,12 @@ test "blame spares a bundle's other files, until the condemnation is repeated wi
 test "another condemnation can give weight to a file that blame left out" {
   with_server(() => {
     (ann, cy) = (submit(sign_up("ann"), ["logo"]), submit(sign_up("cy"), ["logo"]))
-    (bo, rae) = (submit(sign_up("bo"), ["script", "logo"]), admin())
-    blame(rae, bo, ["script"])
-    judge(rae, cy, "condemned")
-    expect_scored(rae, [ann], 83, "held")
+    (bo, chief) = (submit(sign_up("bo"), ["script", "logo"]), admin())
+    blame(chief, bo, ["script"])
+    judge(chief, cy, "condemned")
+    expect_scored(chief, [ann], 83, "held")
 
-    logo = rae.get("/review/files/{digest_of("logo")}")
+    logo = chief.get("/review/files/{digest_of("logo")}")
     expect logo.int_at("advertisers_when_condemned") == 3
     expect logo.int_at("condemned_advertisers") == 1 and logo.int_at("blamed_bundles") == 0
     expect logo.json_at("sources") == json.encode([cy])
@@ -297,11 +297,11 @@ test "another condemnation can give weight to a file that blame left out" {
 
 test "blame has to be a condemnation's, and name some of the bundle's own files" {
   with_server(() => {
-    (id, rae) = (submit(sign_up("bo"), ["script"]), admin())
-    blame(rae, id, ["script"])
-    report = rae.get("/review/bundles/{id}").body
-    expect send_verdict(rae, id, reversing).status() == 400
-    expect rae.get("/review/bundles/{id}").body == report
+    (id, chief) = (submit(sign_up("bo"), ["script"]), admin())
+    blame(chief, id, ["script"])
+    report = chief.get("/review/bundles/{id}").body
+    expect send_verdict(chief, id, reversing).status() == 400
+    expect chief.get("/review/bundles/{id}").body == report
 
     bodies: List<Text> = [
       blaming([]),
@@ -312,7 +312,7 @@ test "blame has to be a condemnation's, and name some of the bundle's own files"
       with_field(blaming(["script"]), "ruling", "reversed"),
     ]
 
-    for body in bodies { expect_refused(rae, id, body, 400) }
+    for body in bodies { expect_refused(chief, id, body, 400) }
   })
 }
 
@@ -338,21 +338,21 @@ test "a condemnation may add to the blame, but needs `replace` to drop any" {
   with_server(() => {
     ann = submit(sign_up("ann"), ["logo"])
     bo = submit(sign_up("bo"), ["script", "logo"])
-    (cy, rae) = (submit(sign_up("cy"), ["script"]), admin())
-    judge(rae, bo, "condemned")
-    blame(rae, bo, ["script"])
-    blame(rae, bo, ["script", "logo"])
+    (cy, chief) = (submit(sign_up("cy"), ["script"]), admin())
+    judge(chief, bo, "condemned")
+    blame(chief, bo, ["script"])
+    blame(chief, bo, ["script", "logo"])
 
-    expect_refused(rae, bo, blaming(["logo"]), 409)
-    expect_refused(rae, bo, replacing(blaming(["logo"]), false), 409)
-    expect_scored(rae, [ann, cy], 100, "held")
-    expect_refused(rae, bo, blaming([]), 400)
-    expect_refused(rae, bo, replacing(blaming([])), 400)
+    expect_refused(chief, bo, blaming(["logo"]), 409)
+    expect_refused(chief, bo, replacing(blaming(["logo"]), false), 409)
+    expect_scored(chief, [ann, cy], 100, "held")
+    expect_refused(chief, bo, blaming([]), 400)
+    expect_refused(chief, bo, replacing(blaming([])), 400)
 
-    expect send_verdict(rae, bo, replacing(blaming(["logo"]))).status() == 200
-    expect_scored(rae, [cy], 0, "unreviewed")
-    judge(rae, bo, "cleared")
-    expect_scored(rae, [ann], 0, "unreviewed")
+    expect send_verdict(chief, bo, replacing(blaming(["logo"]))).status() == 200
+    expect_scored(chief, [cy], 0, "unreviewed")
+    judge(chief, bo, "cleared")
+    expect_scored(chief, [ann], 0, "unreviewed")
   })
 }
 

@@ -18,15 +18,15 @@ fn is_served(id: Str) -> Bool {
 
 test "an ad is served unless it's held or condemned" {
   with_server(() => {
-    (ann, rae) = (sign_up("ann"), admin())
+    (ann, chief) = (sign_up("ann"), admin())
     ids = List.filled_by(3, i => submit(ann, ["trick", "picture {i}"]))
     expect ids.map(is_served) == [true, true, true]
 
-    judge(rae, ids[0], "condemned")
+    judge(chief, ids[0], "condemned")
     expect ids.map(is_served) == [false, false, false]
-    judge(rae, ids[1], "cleared")
+    judge(chief, ids[1], "cleared")
     expect ids.map(is_served) == [false, true, false]
-    undo_verdict(rae, ids[0])
+    undo_verdict(chief, ids[0])
     expect ids.map(is_served) == [true, true, true]
   })
 }
@@ -56,10 +56,10 @@ test "a held ad's file can't be revalidated or resumed" {
 
 test "a bad ad can be stopped when the disk is full" {
   with_server(() => {
-    (ann, rae) = (sign_up("ann"), admin())
+    (ann, chief) = (sign_up("ann"), admin())
     id = submit(ann, ["trick"])
     use_up(:disk, ann)
-    judge(rae, id, "condemned")
+    judge(chief, id, "condemned")
     expect not is_served(id)
   })
 }
@@ -97,30 +97,30 @@ test "a banned ad can't free itself by returning under many accounts" {
 
 test "an ad that was banned under twelve accounts can't return under another" {
   with_server(() => {
-    rae = admin()
+    chief = admin()
     banned = List.filled_by(12, i => submit(sign_up("alias{i}"), ["trick"]))
-    for id in banned { judge(rae, id, "condemned") }
+    for id in banned { judge(chief, id, "condemned") }
     expect not is_served(submit(sign_up("ann"), ["trick"]))
   })
 }
 
 test "an advertiser can't release a held ad by getting decoys cleared" {
   with_server(() => {
-    (bo, rae) = (sign_up("bo"), admin())
-    judge(rae, submit(sign_up("ann"), ["trick"]), "condemned")
+    (bo, chief) = (sign_up("bo"), admin())
+    judge(chief, submit(sign_up("ann"), ["trick"]), "condemned")
     comeback = submit(bo, ["trick"])
-    for i in 0..3 { judge(rae, submit(bo, ["trick", "decoy {i}"]), "cleared") }
+    for i in 0..3 { judge(chief, submit(bo, ["trick", "decoy {i}"]), "cleared") }
     expect not is_served(comeback)
   })
 }
 
 test "copies that arrive while the verdict is being given are held" {
   with_server(() => {
-    (people, rae) = ([sign_up("ann"), sign_up("bo")], admin())
+    (people, chief) = ([sign_up("ann"), sign_up("bo")], admin())
     original = submit(people[0], ["trick"])
     ids = simulate(only: [], () => tasks.map_index(3, i => {
       if i < people.size { return submit(people[i], ["trick", "picture"]) }
-      judge(rae, original, "condemned")
+      judge(chief, original, "condemned")
       copy original
     }))
 
@@ -130,9 +130,9 @@ test "copies that arrive while the verdict is being given are held" {
 
 test "whatever fails, a verdict and its holds take effect together" {
   with_server(() => {
-    (ann, rae) = (sign_up("ann"), admin())
+    (ann, chief) = (sign_up("ann"), admin())
     (original, related) = (submit(ann, ["trick"]), submit(ann, ["trick", "picture"]))
-    reply = simulate(() => send_verdict(rae, original, condemning))
+    reply = simulate(() => send_verdict(chief, original, condemning))
     expect is_served(related) == is_served(original)
     if reply.end is :status(200) { expect not is_served(original) }
   })
@@ -144,16 +144,16 @@ test "a reviewer can log in and change any decision when the disk or the memory 
     ann = sign_up("ann")
     (original, related) = (submit(ann, ["trick"]), submit(ann, ["trick", "picture"]))
     use_up(resource, ann)
-    rae = admin()
-    preview = clients.ask_preview(rae, original, condemning)
+    chief = admin()
+    preview = clients.ask_preview(chief, original, condemning)
     expect preview.int_at("would_hold.count") == 1
-    judge(rae, original, "condemned")
-    trust_file(rae, "trick")
+    judge(chief, original, "condemned")
+    trust_file(chief, "trick")
     expect is_served(related)
-    distrust_file(rae, "trick")
+    distrust_file(chief, "trick")
     expect not is_served(related)
-    judge(rae, related, "cleared")
-    undo_verdict(rae, related)
+    judge(chief, related, "cleared")
+    undo_verdict(chief, related)
     expect not is_served(related)
   })
 }
@@ -161,16 +161,16 @@ test "a reviewer can log in and change any decision when the disk or the memory 
 test "the largest bundles can be judged when the disk or the memory is full" {
   resource = each(Resource.all)
   with_server(() => {
-    (ann, rae) = (sign_up("ann"), admin())
+    (ann, chief) = (sign_up("ann"), admin())
     files = List.filled_by(200, i => ("{i}.js", "trick {i}"))
     ids = upload_copies(ann, 2, files)
     use_up(resource, ann)
     for ruling in ["cleared", "condemned"] {
-      for id in ids { judge(rae, id, ruling) }
+      for id in ids { judge(chief, id, ruling) }
     }
 
     // The first of these only lowers counts, and the second removes their rows.
-    for id in ids { undo_verdict(rae, id) }
+    for id in ids { undo_verdict(chief, id) }
   })
 }
 
