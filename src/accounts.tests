@@ -73,6 +73,21 @@ test "a new admin retires a leaked one for good" {
   })
 }
 
+test "a start with a name that's taken changes no password and no role" {
+  with_server(() => {
+    _ = sign_up("ann")
+    for name in ["chief", "ann"] {
+      scenarios.start(["ADMIN_NAME={name}", "ADMIN_PASSWORD=another password"])
+      for (password, status) in [("another+password", 401), ("{name}+password", 200)] {
+        expect anonymous().post("/login", "name={name}&password={password}", :form).status()
+          == status
+      }
+
+      expect all_listed(admin()) == [listed("chief", true)]
+    }
+  })
+}
+
 test "only an admin sees who the reviewers are" {
   with_server(() => {
     (rita, ann) = (new_reviewer("rita"), sign_up("ann"))

@@ -96,6 +96,10 @@ pub fn undo_verdict(reviewer: TestClient, id: Str) {
   expect send_reversal(reviewer, id).status() == 200
 }
 
+pub fn expect_error(reply: Reply, status: Int, code: Str) {
+  expect reply.status() == status and reply.text_at("error") == code
+}
+
 // Expects both the verdict and its preview to get this status, and to change nothing.
 pub fn expect_refused(reviewer: TestClient, id: Str, body: Str, status: Int) {
   report = reviewer.get("/review/bundles/{id}").body

@@ -8,7 +8,8 @@ import server/scenarios {
 import server/two_worlds
 import ./bundle
 import ./clients {
-  admin, blaming, clearing, log_in, reversing, send_trust, sign_up, trust_file, upload, with_server,
+  admin, ask_preview, blaming, clearing, expect_error, log_in, reversing, send_trust, sign_up,
+  trust_file, upload, with_server,
 }
 
 with scenarios
@@ -20,9 +21,9 @@ fn set_up_customer(name: Str) -> Customer {
   _ = owner.get("/bundles/{id}/files/{name}.js")
   _ = owner.get("/ads/{id}/files/{name}.js")
   trust_file(admin(), name)
-  _ = clients.ask_preview(admin(), id, blaming(["script of {name}"]))
-  _ = clients.ask_preview(admin(), id, clearing)
-  _ = clients.ask_preview(admin(), id, reversing)
+  _ = ask_preview(admin(), id, blaming(["script of {name}"]))
+  _ = ask_preview(admin(), id, clearing)
+  _ = ask_preview(admin(), id, reversing)
   original = clients.submit(owner, ["trick of {name}"])
   clients.judge(admin(), original, "cleared")
   clients.blame(admin(), original, ["trick of {name}"])
@@ -203,5 +204,31 @@ test "a file that's already stored is written like a new one, so that speed does
     _ = upload(sign_up("ann"), "sale", [("a.js", "shared script")])
     _ = upload(sign_up("bo"), "guess", [("a.js", "shared script")])
     expect count_writes_containing("shared script") == 2
+  })
+}
+
+test "a bundle's name is its advertiser's own, and may have 200 bytes" {
+  with_server(() => {
+    (ann, bo) = (sign_up("ann"), sign_up("bo"))
+    for person in [ann, bo] {
+      expect upload(person, "sale", [("a.js", "script")]).status() == 201
+    }
+
+    expect_error(upload(ann, "sale", [("a.png", "logo")]), 409, "name_taken")
+
+    longest = "é".repeat(100)
+    expect upload(ann, longest, [("a.js", "script")]).status() == 201
+    expect upload(ann, "{longest}x", [("a.js", "script")]).status() == 400
+  })
+}
+
+test "every list takes a `limit` from 1 to 200" {
+  with_server(() => {
+    chief = admin()
+    by_file = "/review/bundles?file={bundle.digest_of("logo")}&"
+    for list in [by_file, "/review/queue?", "/review/trusted?", "/reviewers?", "/bundles?"] {
+      expect [0, 1, 200, 201].map(limit => chief.get("{list}limit={limit}").status())
+        == [400, 200, 200, 400]
+    }
   })
 }

@@ -88,6 +88,25 @@ test "a repeated upload mends its file, and releases nothing" {
   })
 }
 
+test "a file's ETag only changes when it's mended, and a refused upload mends nothing" {
+  with_server(() => {
+    (ann, bo) = (sign_up("ann"), sign_up("bo"))
+    hers = "/bundles/{upload(ann, "sale", [("logo.png", logo)]).text_at("id")}/files/logo.png"
+    tag = ann.get(hers).header("etag")
+    expect upload(bo, "sale", [("mine.png", logo)]).status() == 201
+    expect ann.get(hers).header("etag") == tag
+
+    wait(1m)
+    damage(stored_paths()[0], :delete)
+    expect upload(bo, "sale", [("other.png", logo)]).status() == 409
+    expect ann.get(hers).status() == 503
+
+    expect upload(bo, "sale", [("mine.png", logo)]).status() == 200
+    mended = ann.get(hers)
+    expect mended.status() == 200 and mended.body == logo and mended.header("etag") != tag
+  })
+}
+
 // The two short ones have the same size, and the long one takes several reads.
 table Content  | text: Text {
   empty        | ""

@@ -71,6 +71,33 @@ test "a cleared ad that runs with a blamed script is found by that file" {
   })
 }
 
+// Returns the ids on each page of the list.
+fn pages(reviewer: TestClient, query: Str) -> List<List<Text>> {
+  var found = List<List<Text>>(), cursor: Text = ""
+  loop {
+    page = first_page(reviewer, "{query}&from={cursor}")
+    found.push(page.bundles.map(it => it.id))
+    cursor = page.next else return found
+  }
+}
+
+test "a file's pages include the condemned bundles whose blame spares it" {
+  with_server(() => {
+    (ann, bo) = (submit(sign_up("ann"), ["script", "logo"]), submit(sign_up("bo"), ["script"]))
+    (cy, dee) = (submit(sign_up("cy"), ["logo"]), submit(sign_up("dee"), ["script", "logo"]))
+    (chief, logo) = (admin(), bundle.digest_of("logo"))
+    for id in [ann, bo] { clients.blame(chief, id, ["script"]) }
+    expect clients.condemn_copies_of(chief, "script").status() == 200
+    expect chief.get("/review/files/{logo}").int_at("condemned_bundles") == 0
+
+    query = "file={logo}&limit=1"
+    expect pages(chief, query) == [[dee], [cy], [ann]]
+    expect pages(chief, "{query}&status=condemned") == [[dee], [ann]]
+    expect pages(chief, "{query}&status=unreviewed") == [[cy], []]
+    expect pages(chief, "{query}&status=held") == [[]]
+  })
+}
+
 test "a cleared bundle is found among 2,000 large ones, in the time that a request gets" {
   set_time_limit(2m)
   var state = State {}

@@ -1,10 +1,11 @@
 import tasks
-import server/scenarios { kill, start }
+import server/scenarios { TestClient, kill, start }
 import ./bundle { digest_of }
 import ./clients {
-  admin, blame, blaming, clearing, condemning, distrust_file, expect_refused, expect_scored,
-  in_evidence, judge, replacing, reversing, send_distrust, send_reversal, send_trust, send_verdict,
-  sign_up, statuses, submit, submit_copies, trust_file, undo_verdict, with_field, with_server,
+  admin, ask_preview, blame, blaming, clearing, condemning, distrust_file, expect_error,
+  expect_refused, expect_scored, in_evidence, judge, replacing, reversing, send_distrust,
+  send_reversal, send_trust, send_verdict, sign_up, statuses, submit, submit_copies, trust_file,
+  undo_verdict, with_field, with_server,
 }
 
 with scenarios
@@ -327,7 +328,7 @@ test "agreeing that an ad is a scam doesn't release its copies" {
     expect reply.status() == 200 and reply.text_at("verdict.reason") == "agreed"
     expect_scored(chief, ids[1..], 100, "held")
 
-    preview = clients.ask_preview(rita, ids[0], replacing(condemning))
+    preview = ask_preview(rita, ids[0], replacing(condemning))
     expect preview.int_at("would_release.count") == 31
     expect send_verdict(rita, ids[0], replacing(condemning)).status() == 200
     expect_scored(chief, ids[1..], 24, "unreviewed")
@@ -366,7 +367,7 @@ test "the other refusals come before the one for dropping blame, and `replace` l
     expect_refused(chief, "nothing", replacing(condemning, flag), 404)
     expect_refused(chief, id, replacing(blaming(["logo"]), flag), 400)
 
-    reversal = clients.ask_preview(chief, id, replacing(reversing, flag))
+    reversal = ask_preview(chief, id, replacing(reversing, flag))
     expect reversal.text_at("status") == "unreviewed"
     expect send_verdict(chief, id, replacing(blaming(["script"]), flag)).status() == 200
     expect send_verdict(chief, id, replacing(clearing, flag)).status() == 200
@@ -382,5 +383,92 @@ test "blame outlasts a plain condemnation that's given at the same time" {
 
     expect replies[0].status() == 200 and replies[1].status() is 200 | 409
     expect in_evidence(reviewers[0], id, "blamed_bundles") == 1
+  })
+}
+
+test "dropping blame needs `replace`, even if the file is trusted and another verdict blames it" {
+  with_server(() => {
+    (ann, bo) = (submit(sign_up("ann"), ["script"]), submit(sign_up("bo"), ["script"]))
+    chief = admin()
+    trust_file(chief, "script")
+    expect_error(clients.condemn_copies_of(chief, "script"), 409, "not_blamed")
+    for id in [ann, bo] { blame(chief, id, ["script"]) }
+    expect_error(clients.condemn_copies_of(chief, "script"), 409, "trusted")
+
+    null_blame = `{"ruling":"condemned","blame":null}`
+    for body in [condemning, null_blame] {
+      expect_error(send_verdict(chief, ann, body), 409, "drops_blame")
+      expect_error(ask_preview(chief, ann, body), 409, "drops_blame")
+    }
+
+    reply = send_verdict(chief, ann, replacing(null_blame))
+    expect reply.status() == 200 and not reply.body.contains(`"blame"`)
+    expect chief.get("/review/files/{digest_of("script")}").int_at("blamed_bundles") == 1
+  })
+}
+
+test "a body is read before its bundle is looked for, and its blame is checked afterward" {
+  with_server(() => {
+    chief = admin()
+    ids: List<Text> = [submit(sign_up("ann"), ["script"]), submit(chief, ["script"]), "nothing"]
+    unreadable: List<(Text, Text)> = [
+      (`{"ruling":"condemned","replace":null}`, "bad_request"),
+      (with_field(condemning, "replace", "true"), "bad_request"),
+      (with_field(condemning, "reason", "a".repeat(2_001)), "bad_request"),
+      (with_field(condemning, "note", "a trick"), "unknown_name"),
+    ]
+
+    for (body, code) in unreadable {
+      for id in ids {
+        expect_error(ask_preview(chief, id, body), 400, code)
+        expect_error(send_verdict(chief, id, body), 400, code)
+      }
+    }
+
+    longest = with_field(condemning, "reason", "a".repeat(2_000))
+    for (body, answers) in [(blaming(["logo"]), [400, 403, 404]), (longest, [200, 403, 404])] {
+      expect ids.map(id => ask_preview(chief, id, body).status()) == answers
+      expect ids.map(id => send_verdict(chief, id, body).status()) == answers
+    }
+  })
+}
+
+test "only a preview offers `reversed` as a ruling" {
+  with_server(() => {
+    (chief, body) = (admin(), `{"ruling":"held"}`)
+    for refused in [body, reversing] {
+      expect send_verdict(chief, "nothing", refused).text_at("message")
+        == "ruling: must be condemned or cleared"
+    }
+
+    expect ask_preview(chief, "nothing", body).text_at("message")
+      == "ruling: must be condemned, cleared or reversed"
+  })
+}
+
+// Returns each trusted file's digest and reason, from pages of one.
+fn trusted_files(reviewer: TestClient) -> List<(Text, Text)> {
+  var files = List<(Text, Text)>(), cursor: Text = ""
+  loop {
+    page = reviewer.get("/review/trusted?limit=1&from={cursor}")
+    expect page.int_at("files.size") == 1
+    files.push((page.text_at("files.0.digest"), page.text_at("files.0.trusted.reason")))
+    cursor = json.parse(page.body).at("next").opt_text() else return files
+  }
+}
+
+test "the trusted files are listed by digest, each with its latest reason" {
+  with_server(() => {
+    chief = admin()
+    (a, b, c) = ("a".repeat(64), "b".repeat(64), "c".repeat(64))
+    for digest in [c, a, b] {
+      expect send_trust(chief, digest, `{"reason":"first"}`).status() == 200
+    }
+
+    expect send_trust(chief, b, `{"reason":"second"}`).status() == 200
+    expect trusted_files(chief) == [(a, "first"), (b, "second"), (c, "first")]
+
+    for _ in 0..2 { expect send_distrust(chief, a).status() == 200 }
+    expect trusted_files(chief) == [(b, "second"), (c, "first")]
   })
 }

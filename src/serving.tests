@@ -203,3 +203,25 @@ test "refusing an ad doesn't visit the verdicts that blame its file" {
     }
   })
 }
+
+test "a file's type comes from the extension of its own name" {
+  types: List<(Text, Text)> = [
+    ("a.jpg", "image/jpeg"),
+    ("a.JPEG", "image/jpeg"),
+    ("a.gif", "image/gif"),
+    ("a.webp", "image/webp"),
+    ("a.js", "text/plain"),
+    ("a.css", "text/plain"),
+    ("a.svg", "application/octet-stream"),
+    ("png", "application/octet-stream"),
+    ("img.png/a", "application/octet-stream"),
+  ]
+
+  with_server(() => {
+    files: List<(Text, Text)> = types.map(((path, _)) => (path, "script"))
+    id = clients.upload(sign_up("ann"), "sale", files).text_at("id")
+    for (path, expected) in types {
+      expect anonymous().get("/ads/{id}/files/{path}").header("content-type").cut(';').0 == expected
+    }
+  })
+}
