@@ -5,10 +5,10 @@ import server/http { Request, Response, Staff }
 import server/saved_state { Tx }
 import server/verbs { Verbs }
 import ./bundle { Digest }
-import ./decisions { Reason, Signoff }
 import ./evidence { Summary }
 import ./quarantine { status }
 import ./state { State, database }
+import ./verdict { Reason, Signoff }
 
 const max_per_call = 200
 

@@ -3,8 +3,9 @@ import format { Flat }
 import json { Json }
 import ./bundle { Bundle, Digest, Entry }
 import ./catalog { Catalog }
-import ./decisions { Decisions, Signoff }
+import ./decisions { Decisions }
 import ./quarantine { Status, file_weight }
+import ./verdict { Signoff }
 import ./weights { Weight }
 
 const max_sources_shown = 10

@@ -4,11 +4,11 @@ import json { Json }
 import server/http { Request, Staff }
 import server/verbs { Verbs }
 import ./bundle { Bundle, Digest }
-import ./decisions { Decisions, Reason, Ruling, Signoff }
 import ./evidence { Summary }
 import ./quarantine { Status }
 import ./state { State, database }
 import ./tracing
+import ./verdict { Reason, Ruling, Signoff }
 
 const max_bundles_shown = 200
 

@@ -6,12 +6,12 @@ import server/http { Request, Staff }
 import server/store
 import server/verbs { Verbs }
 import ./bundle { Bundle, Digest }
-import ./decisions { Ruling }
 import ./evidence { Summary }
 import ./paging { PageSize }
 import ./quarantine { Status }
 import ./state { State, database }
 import ./tracing
+import ./verdict { Ruling }
 import ./weights
 
 pub fn add_routes(edit router: http.Router<Text>) {

@@ -4,11 +4,11 @@ import json { Json }
 import server/http { Request, Response, Staff }
 import server/verbs { Verbs }
 import ./bundle { Digest }
-import ./decisions { Reason, Ruling }
 import ./downloads
 import ./evidence { BundleReport, FileReport }
 import ./paging { PageQuery }
 import ./state { State, database }
+import ./verdict { Reason, Ruling }
 
 pub fn add_routes(edit router: http.Router<Text>) {
   claim before http.Router.adds(_, route, _) { route.entry is :staff }

@@ -5,7 +5,7 @@ import ./clients {
   undo_verdict, upload_copies, use_up, with_server,
 }
 import ./fixtures
-import ./decisions
+import ./verdict
 
 with scenarios
 
@@ -178,7 +178,7 @@ test "serving an ad doesn't visit the judged bundles that share its file" {
   var state = State {}
   for i in 0..4_000 {
     id = fixtures.add_bundle(edit state.catalog, "account {i}", ["library"])
-    ruling: decisions.Ruling = if i % 2 == 0 { :condemned } else { :cleared }
+    ruling: verdict.Ruling = if i % 2 == 0 { :condemned } else { :cleared }
     state.decisions.judge(fixtures.reviewer_tx(), state.catalog, id, ruling, "")
   }
 
