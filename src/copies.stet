@@ -6,6 +6,7 @@ import server/saved_state { Tx }
 import server/verbs { Verbs }
 import ./bundle { Digest }
 import ./evidence { Summary }
+import ./proposal { Grounds, Proposal }
 import ./quarantine { status }
 import ./state { State, database }
 import ./verdict { Reason, Signoff }
@@ -22,7 +23,6 @@ pub fn add_routes(edit router: http.Router<Text>) {
   })
 }
 
-data Grounds is Json { reason: Reason = "" }
 data Condemned is Json { bundles: List<Summary>, remaining: Int }
 
 // All the verdicts are in one change, so they're saved together or not at all.
@@ -88,11 +88,12 @@ fn condemn_copies(edit state: State, tx: Tx, digest: Digest, reason: Reason) -> 
   // Such a file holds every bundle that has it and no verdict, so none of them needs scoring.
   copies = find_copies(state, tx.user_id, digest)
   ids = copies.first_items(max_per_call)
+  condemnation = Proposal { ruling: :condemned, reason, blame: [digest] }
   for at, id in ids {
     // None has a verdict yet, so there's no blame to drop.
     invariant every i in at..ids.size { state.decisions.verdicts.row(ids[i]) is none }
 
-    state.decisions.judge(tx, state.catalog, id, :condemned, reason, [digest])
+    state.decisions.judge(tx, state.catalog, id, condemnation)
   }
 
   Batch { ids, remaining: copies.size - ids.size }

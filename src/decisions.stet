@@ -7,14 +7,11 @@ import server/saved_state { Tx }
 import server/store
 import ./bundle { Bundle, Digest }
 import ./catalog { Catalog }
+import ./proposal { Proposal }
 import ./roles
 import ./tally { Tally }
 import ./verdict { JudgedFile, Reason, Ruling, Signoff, Verdict, Verdicts }
 import ./weights { AdvertiserCount, FileFacts }
-
-fn sign_off(tx: Tx, reason: Reason) -> Signoff {
-  Signoff { reviewer: tx.user_id, at: tx.now, reason }
-}
 
 spec fn counts_for(verdict: Verdict?, ruling: Ruling, digest: Digest, name: Text) -> Bool {
   verdict is some(given)
@@ -145,22 +142,24 @@ fn find_to_judge(reviewer: Str, uploads: Catalog, id: Str) -> Bundle {
   judged
 }
 
-spec fn may_blame(ruling: Ruling?, judged: Bundle, blame: List<Digest>?) -> Bool {
-  digests = blame else return true
-  ruling is some(:condemned) and digests.size > 0 and every digest in digests { judged.has(digest) }
+spec fn may_blame(proposal: Proposal, judged: Bundle) -> Bool {
+  digests = proposal.blame else return true
+  proposal.ruling is :condemned
+    and digests.size > 0
+    and every digest in digests { judged.has(digest) }
 }
 
 // Returns the blame as it's saved.
-fn check_blame(ruling: Ruling?, judged: Bundle, blame: List<Digest>?) -> List<Digest> {
-  claim succeeds == may_blame(ruling, judged, blame)
+fn check_blame(proposal: Proposal, judged: Bundle) -> List<Digest> {
+  claim succeeds == may_blame(proposal, judged)
   claim if succeeds {
     every digest: Digest {
-      result.has(digest) == (blame is some(given) and given.has(digest))
+      result.has(digest) == (proposal.blame is some(given) and given.has(digest))
     }
   }
 
-  digests = blame else return []
-  if ruling is not some(:condemned) {
+  digests = proposal.blame else return []
+  if proposal.ruling is not :condemned {
     fail error.bad_request("only a condemnation may have `blame`")
   }
 
@@ -174,39 +173,45 @@ fn check_blame(ruling: Ruling?, judged: Bundle, blame: List<Digest>?) -> List<Di
 }
 
 // Whether this is a condemnation that leaves out a file which the standing verdict blames.
-spec fn drops_blame(standing: Verdict?, ruling: Ruling?, blame: List<Digest>?) -> Bool {
-  ruling is some(:condemned)
+spec fn drops_blame(proposal: Proposal, standing: Verdict?) -> Bool {
+  proposal.ruling is :condemned
     and standing is some(earlier)
-    and any digest in earlier.blame { not (blame is some(given) and given.has(digest)) }
+    and any digest in earlier.blame { not (proposal.blame is some(given) and given.has(digest)) }
 }
 
-// Gives a bundle a verdict, in place of any that it had.
-pub fn Decisions.judge(
-  edit self,
-  tx: Tx,
+spec fn Decisions.accepts(
+  self,
+  reviewer: Str,
   uploads: Catalog,
   id: Str,
-  ruling: Ruling,
-  reason: Reason,
-  blame: List<Digest>? = none,
-  may_drop_blame: Bool = false,
-) {
-  claim succeeds
-    == (may_judge(tx.user_id, uploads, id)
-      and uploads.bundles.row(id) is some(row)
-      and may_blame(ruling, row, blame)
-      and (may_drop_blame or not drops_blame((old @verdicts).row(id), ruling, blame)))
+  proposal: Proposal,
+) -> Bool {
+  may_judge(reviewer, uploads, id)
+    and uploads.bundles.row(id) is some(row)
+    and may_blame(proposal, row)
+    and (proposal.replace or not drops_blame(proposal, @verdicts.row(id)))
+}
 
-  claim if succeeds { @verdicts.row(id)?.ruling == ruling }
+// Gives a bundle a verdict in place of any that it had, or reverses that one.
+pub fn Decisions.judge(edit self, tx: Tx, uploads: Catalog, id: Str, proposal: Proposal) {
+  claim succeeds == (old self).accepts(tx.user_id, uploads, id, proposal)
   claim if succeeds {
-    @verdicts.row(id)?.signoff == Signoff { reviewer: tx.user_id, at: tx.now, reason }
+    match proposal.ruling {
+      :condemned => @verdicts.row(id)?.ruling is some(:condemned)
+      :cleared => @verdicts.row(id)?.ruling is some(:cleared)
+      :reversed => @verdicts.row(id) is none
+    }
+  }
+
+  claim if succeeds and @verdicts.row(id) is some(saved) {
+    saved.signoff == Signoff { reviewer: tx.user_id, at: tx.now, reason: proposal.reason }
   }
 
   claim @verdicts.differs_only_at(old @verdicts, id) and identical(@trusted, old @trusted)
   claim if fails { identical(self, old self) }
 
   // Condemning a bundle never stops a file being blamed, unless the reviewer says that it may.
-  claim if ruling is :condemned and not may_drop_blame {
+  claim if proposal.ruling is :condemned and not proposal.replace {
     every digest: Digest {
       if (old self).blames(digest) { @blames(digest) }
     }
@@ -215,13 +220,13 @@ pub fn Decisions.judge(
   // The blame is just what was given, whatever it was before.
   claim if succeeds and @verdicts.row(id) is some(saved) {
     every digest: Digest {
-      saved.blame.has(digest) == (blame is some(given) and given.has(digest))
+      saved.blame.has(digest) == (proposal.blame is some(given) and given.has(digest))
     }
   }
 
   // A repeated ruling keeps its counts, and any other counts each of the bundle's files afresh.
   claim if succeeds and @verdicts.row(id) is some(saved) {
-    if (old @verdicts).row(id) is some(earlier) and earlier.ruling == ruling {
+    if (old @verdicts).row(id) is some(earlier) and earlier.ruling == saved.ruling {
       saved.files == earlier.files
     } else {
       uploads.bundles.row(id) is some(row)
@@ -230,26 +235,30 @@ pub fn Decisions.judge(
     }
   }
 
-  verdict = @next_verdict(sign_off(tx, reason), uploads, id, ruling, blame, may_drop_blame)
+  verdict = @next_verdict(tx.user_id, tx.now, uploads, id, proposal)
   @set_verdict(id, verdict)
 }
 
-// The verdict that the bundle would have after this ruling, or after a reversal if that's none.
+// Returns the verdict that the bundle would be left with, if any, or refuses the proposal.
 fn Decisions.next_verdict(
   self,
-  signoff: Signoff,
+  reviewer: Str,
+  at: Moment,
   uploads: Catalog,
   id: Str,
-  proposed: Ruling?,
-  blame: List<Digest>?,
-  may_drop_blame: Bool,
+  proposal: Proposal,
 ) -> Verdict? {
-  judged = find_to_judge(signoff.reviewer, uploads, id)
-  blamed = check_blame(proposed, judged, blame)
-  ruling = try proposed
+  judged = find_to_judge(reviewer, uploads, id)
+  blame = check_blame(proposal, judged)
+  ruling: Ruling = match proposal.ruling {
+    :condemned => :condemned
+    :cleared => :cleared
+    :reversed => return none
+  }
+
   standing = @verdicts.get(id)
-  if ruling is :condemned and not may_drop_blame and standing is some(earlier) {
-    if not earlier.blame.all(digest => blamed.has(digest)) {
+  if ruling is :condemned and not proposal.replace and standing is some(earlier) {
+    if not earlier.blame.all(digest => blame.has(digest)) {
       fail error.conflict(
         "that would drop a blamed file, so it needs `replace`",
         code: "drops_blame",
@@ -265,7 +274,8 @@ fn Decisions.next_verdict(
       .map(digest => JudgedFile { digest, advertisers: uploads.advertisers_with(digest) })
   }
 
-  Verdict { ruling, signoff, files, advertiser: judged.advertiser, blame: blamed }
+  signoff = Signoff { reviewer, at, reason: proposal.reason }
+  Verdict { ruling, signoff, files, advertiser: judged.advertiser, blame }
 }
 
 pub fn Decisions.reverse_verdict(edit self, tx: Tx, uploads: Catalog, id: Str) {
@@ -273,29 +283,23 @@ pub fn Decisions.reverse_verdict(edit self, tx: Tx, uploads: Catalog, id: Str) {
   claim if succeeds { @verdicts.row(id) is none } else { identical(self, old self) }
   claim @verdicts.differs_only_at(old @verdicts, id) and identical(@trusted, old @trusted)
 
-  _ = find_to_judge(tx.user_id, uploads, id)
-  @set_verdict(id, none)
+  @judge(tx, uploads, id, Proposal { ruling: :reversed })
 }
 
-// Returns the decisions as `judge` would leave them, or with no ruling as `reverse_verdict` would.
-// The copy shares the tables' rows, so it's cheap.
+// Returns the decisions as `judge` would leave them. The copy shares the tables' rows, so it's
+// cheap.
 pub fn Decisions.supposing(
   self,
-  signoff: Signoff,
+  reviewer: Str,
+  at: Moment,
   uploads: Catalog,
   id: Str,
-  ruling: Ruling?,
-  blame: List<Digest>?,
-  may_drop_blame: Bool = false,
+  proposal: Proposal,
 ) -> Decisions {
-  claim succeeds
-    == (may_judge(signoff.reviewer, uploads, id)
-      and uploads.bundles.row(id) is some(row)
-      and may_blame(ruling, row, blame)
-      and (may_drop_blame or not drops_blame(@verdicts.row(id), ruling, blame)))
+  claim succeeds == @accepts(reviewer, uploads, id, proposal)
 
   var supposed = copy self
-  supposed.set_verdict(id, @next_verdict(signoff, uploads, id, ruling, blame, may_drop_blame))
+  supposed.set_verdict(id, @next_verdict(reviewer, at, uploads, id, proposal))
   supposed
 }
 
@@ -305,17 +309,15 @@ pub fn supposing_matches_deciding(
   tx: Tx,
   uploads: Catalog,
   id: Str,
-  ruling: Ruling?,
-  reason: Reason,
-  blame: List<Digest>?,
-  may_drop_blame: Bool,
+  proposal: Proposal,
 ) -> ProofOnly<Bool> {
   claim if succeeds { result }
 
-  supposed = decided.supposing(sign_off(tx, reason), uploads, id, ruling, blame, may_drop_blame)
-  match ruling {
-    some(given) => decided.judge(tx, uploads, id, given, reason, blame, may_drop_blame)
-    none => decided.reverse_verdict(tx, uploads, id)
+  supposed = decided.supposing(tx.user_id, tx.now, uploads, id, proposal)
+  if proposal.ruling is :reversed {
+    decided.reverse_verdict(tx, uploads, id)
+  } else {
+    decided.judge(tx, uploads, id, proposal)
   }
 
   proof_only(identical(supposed, decided))
@@ -341,7 +343,7 @@ pub fn Decisions.trust(edit self, tx: Tx, digest: Digest, reason: Reason) {
   claim @trusted.row(digest) == Signoff { reviewer: tx.user_id, at: tx.now, reason }
   claim @trusted.differs_only_at(old @trusted, digest) and identical(@verdicts, old @verdicts)
 
-  @trusted.put(digest, sign_off(tx, reason))
+  @trusted.put(digest, Signoff { reviewer: tx.user_id, at: tx.now, reason })
 }
 
 pub fn Decisions.stop_trusting(edit self, digest: Digest) {

@@ -9,8 +9,8 @@ test "a file's facts follow the verdicts on its bundles" {
   second = add_bundle(edit uploads, "ann", ["script"])
   expect decided.facts_about(script).advertisers_when_condemned is none
 
-  decided.judge(reviewer_tx(), uploads, first, :cleared, "")
-  decided.judge(reviewer_tx(), uploads, second, :condemned, "")
+  decided.judge(reviewer_tx(), uploads, first, Proposal { ruling: :cleared })
+  decided.judge(reviewer_tx(), uploads, second, Proposal { ruling: :condemned })
   expect decided.facts_about(script) == FileFacts {
     is_trusted: false,
     is_blamed: false,
@@ -19,7 +19,7 @@ test "a file's facts follow the verdicts on its bundles" {
     advertisers_when_condemned: 1,
   }
 
-  decided.judge(reviewer_tx(), uploads, second, :cleared, "")
+  decided.judge(reviewer_tx(), uploads, second, Proposal { ruling: :cleared })
   expect decided.cleared_bundles(script) == 2
   expect decided.facts_about(script) == FileFacts {
     is_trusted: false,
@@ -34,10 +34,11 @@ test "the rarest count among the standing condemnations applies" {
   var uploads = Catalog(), decided = Decisions()
   original = add_bundle(edit uploads, "ann", ["script"])
   comeback = add_bundle(edit uploads, "bo", ["script"])
-  decided.judge(reviewer_tx(), uploads, comeback, :condemned, "")
+  decided.judge(reviewer_tx(), uploads, comeback, Proposal { ruling: :condemned })
   for i in 0..10 { _ = add_bundle(edit uploads, "account {i}", ["script"]) }
-  decided.judge(reviewer_tx(), uploads, original, :condemned, "")
-  decided.judge(reviewer_tx(), uploads, comeback, :condemned, "a better reason")
+  decided.judge(reviewer_tx(), uploads, original, Proposal { ruling: :condemned })
+  repeat = Proposal { ruling: :condemned, reason: "a better reason" }
+  decided.judge(reviewer_tx(), uploads, comeback, repeat)
   expect decided.facts_about(script).advertisers_when_condemned == 2
 
   decided.reverse_verdict(reviewer_tx(), uploads, comeback)
@@ -50,7 +51,7 @@ test "the fewest advertisers apply, however many digits or bytes the counts have
   for count in 1..=1000 {
     id = add_bundle(edit uploads, "account {count}", ["script"])
     if counts.has(count) {
-      decided.judge(reviewer_tx(), uploads, id, :condemned, "")
+      decided.judge(reviewer_tx(), uploads, id, Proposal { ruling: :condemned })
       condemned.push(id)
     }
   }
@@ -93,12 +94,13 @@ fn History.upload(edit self, account: Int) -> Text {
 }
 
 fn History.judge(edit self, id: Str, ruling: Ruling) {
-  @decided.judge(reviewer_tx(), @uploads, id, ruling, "", may_drop_blame: true)
+  given = proposal.from_verdict(Proposal { ruling, replace: true })
+  @decided.judge(reviewer_tx(), @uploads, id, given)
 }
 
 fn History.blame(edit self, id: Str, file: File) {
   blame: List<Digest> = [bundle.digest_of(file.name)]
-  @decided.judge(reviewer_tx(), @uploads, id, :condemned, "", blame, may_drop_blame: true)
+  @decided.judge(reviewer_tx(), @uploads, id, Proposal { ruling: :condemned, blame, replace: true })
 }
 
 fn History.pick(self, number: u8) -> Text { @ids[number % @ids.size] }
@@ -200,7 +202,7 @@ test "blaming the logo leaves the script as if that bundle had no verdict" (
 fn is_allowed(role: Int, user_id: Str = "someone", make_edit: fn(edit Decisions, Str)) -> Bool {
   var before = State {}
   id = add_bundle(edit before.catalog, "ann", ["script"])
-  before.decisions.judge(reviewer_tx(), before.catalog, id, :condemned, "")
+  before.decisions.judge(reviewer_tx(), before.catalog, id, Proposal { ruling: :condemned })
   var after = copy before, tx = saved_state.fake_tx(user_id, Moment.epoch(), role)
   make_edit(edit after.decisions, id)
   saved_state.run_rules(before, after, edit tx)
@@ -226,7 +228,7 @@ test "nobody judges their own bundle" {
 test "an upgrade may name an old verdict's advertiser, but change nothing else" {
   var before = State {}
   id = add_bundle(edit before.catalog, "ann", ["script"])
-  before.decisions.judge(reviewer_tx(), before.catalog, id, :condemned, "")
+  before.decisions.judge(reviewer_tx(), before.catalog, id, Proposal { ruling: :condemned })
   given = before.decisions.verdicts.get(id) else panic("no verdict")
   before.decisions.set_verdict(id, Verdict { ..given, advertiser: none })
 

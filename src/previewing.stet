@@ -3,12 +3,12 @@
 import json { Json }
 import server/http { Request, Staff }
 import server/verbs { Verbs }
-import ./bundle { Bundle, Digest }
+import ./bundle { Bundle }
 import ./evidence { Summary }
+import ./proposal { Proposal }
 import ./quarantine { Status }
 import ./state { State, database }
 import ./tracing
-import ./verdict { Reason, Ruling, Signoff }
 
 const max_bundles_shown = 200
 
@@ -21,32 +21,15 @@ pub fn add_routes(edit router: http.Router<Text>) {
   })
 }
 
-type ProposedRuling = condemned | cleared | reversed
-
-table ruling_after(proposed: ProposedRuling) -> Ruling? {
-  :condemned => some(:condemned)
-  :cleared   => some(:cleared)
-  :reversed  => none
-}
-
-data Proposal is Json {
-  ruling: ProposedRuling,
-  reason: Reason = "",
-  blame: List<Digest>?,
-  replace: Bool = false,
-}
-
 // `bundles` has only the oldest, but the counts are of all of them.
 data Affected is Json { count: Int, advertisers: Int, bundles: List<Summary> }
 
 data Preview is Json { status: Status, would_hold: Affected, would_release: Affected }
 
 fn preview(caller: Staff<Text>, request: Request, id: Str, given: Proposal) -> Preview {
-  signoff = Signoff { reviewer: caller.id, at: Clock.now(), reason: given.reason }
-  ruling = ruling_after(given.ruling)
+  now = Clock.now()
   database.read(request, state => {
-    decided =
-      state.decisions.supposing(signoff, state.catalog, id, ruling, given.blame, given.replace)
+    decided = state.decisions.supposing(caller.id, now, state.catalog, id, given)
     compare(state, State { catalog: copy state.catalog, decisions: decided }, id)
   })
 }

@@ -125,11 +125,10 @@ test "a preview answers when 10,000 bundles share a file with this one" {
   }
 
   id = add_bundle(edit now.catalog, "bo", ["script"])
-  signoff = Signoff { reviewer: "rae", at: Moment.epoch(), reason: "" }
+  proposal = Proposal { ruling: :condemned, blame: [bundle.digest_of("script")] }
 
   held = tasks.isolated(limits: tasks.Limits { cpu: :total(1s) }, () => {
-    blamed: List<Digest> = [bundle.digest_of("script")]
-    decided = now.decisions.supposing(signoff, now.catalog, id, :condemned, blamed)
+    decided = now.decisions.supposing("rae", Moment.epoch(), now.catalog, id, proposal)
     compare(now, State { catalog: copy now.catalog, decisions: decided }, id).would_hold
   })
 

@@ -4,6 +4,7 @@ import ./clients {
   admin, judge, listed_ids, sign_up, submit, submit_copies, upload_copies, with_server,
 }
 import ./fixtures { add_bundle, reviewer_tx }
+import ./proposal { Proposal, ProposedRuling }
 
 with scenarios
 
@@ -102,7 +103,7 @@ test "a cleared bundle is found among 2,000 large ones, in the time that a reque
   set_time_limit(2m)
   var state = State {}
   id = add_bundle(edit state.catalog, "ann", ["shoes"])
-  state.decisions.judge(reviewer_tx(), state.catalog, id, :cleared, "")
+  state.decisions.judge(reviewer_tx(), state.catalog, id, Proposal { ruling: :cleared })
   files = List.filled_by(200, i => "file {i}")
   for i in 0..2_000 { _ = add_bundle(edit state.catalog, "account {i % 4}", files) }
 
@@ -143,8 +144,8 @@ test "every list of bundles is whole and on time, whatever crowd it has to pass"
     files = List.filled_by(file_count, number => "{theme} {number}")
     id = add_bundle(edit state.catalog, "account {i % 3}", files)
     added.push((id, status))
-    if Ruling.from_name(status.name) is some(ruling) {
-      state.decisions.judge(reviewer_tx(), state.catalog, id, ruling, "")
+    if ProposedRuling.from_name(status.name) is some(ruling) {
+      state.decisions.judge(reviewer_tx(), state.catalog, id, Proposal { ruling })
     }
   }
 

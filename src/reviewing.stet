@@ -7,8 +7,9 @@ import ./bundle { Digest }
 import ./downloads
 import ./evidence { BundleReport, FileReport }
 import ./paging { PageQuery }
+import ./proposal { Grounds, Proposal }
 import ./state { State, database }
-import ./verdict { Reason, Ruling }
+import ./verdict { Ruling }
 
 pub fn add_routes(edit router: http.Router<Text>) {
   claim before http.Router.adds(_, route, _) { route.entry is :staff }
@@ -36,19 +37,15 @@ fn download(_: Staff<Text>, edit out: http.Stream, request: Request, id: Str, pa
   downloads.send(request, row, path.text, edit out)
 }
 
-data NewVerdict is Json {
-  ruling: Ruling,
-  reason: Reason = "",
-  blame: List<Digest>?,
-  replace: Bool = false,
-}
-
-fn give_verdict(caller: Staff<Text>, request: Request, id: Str, given: NewVerdict) -> Response {
+fn give_verdict(
+  caller: Staff<Text>,
+  request: Request,
+  id: Str,
+  given: Proposal<Ruling>,
+) -> Response {
   database.write(request, caller, (state, tx) => {
     tx.allow_when_full()  // Filling the disk mustn't keep a bad ad running.
-    state.decisions.judge(
-      tx, state.catalog, id, given.ruling, given.reason, given.blame, given.replace,
-    )
+    state.decisions.judge(tx, state.catalog, id, proposal.from_verdict(given))
     http.json_of(200, bundle_report(state, id))
   })
 }
@@ -75,10 +72,8 @@ fn list_trusted(_: Staff<Text>, request: Request, query: PageQuery) -> TrustedFi
   })
 }
 
-data NewTrust is Json { reason: Reason = "" }
-
 // The file needn't be stored yet, so a library's release can be trusted before any ad uses it.
-fn trust(caller: Staff<Text>, request: Request, digest: Digest, given: NewTrust) -> Response {
+fn trust(caller: Staff<Text>, request: Request, digest: Digest, given: Grounds) -> Response {
   database.write(request, caller, (state, tx) => {
     state.decisions.trust(tx, digest, given.reason)
     http.json_of(200, evidence.on_file(state.decisions, digest))

@@ -5,7 +5,7 @@ import ./clients {
   undo_verdict, upload_copies, use_up, with_server,
 }
 import ./fixtures
-import ./verdict
+import ./proposal { Proposal, ProposedRuling }
 
 with scenarios
 
@@ -178,8 +178,8 @@ test "serving an ad doesn't visit the judged bundles that share its file" {
   var state = State {}
   for i in 0..4_000 {
     id = fixtures.add_bundle(edit state.catalog, "account {i}", ["library"])
-    ruling: verdict.Ruling = if i % 2 == 0 { :condemned } else { :cleared }
-    state.decisions.judge(fixtures.reviewer_tx(), state.catalog, id, ruling, "")
+    ruling: ProposedRuling = if i % 2 == 0 { :condemned } else { :cleared }
+    state.decisions.judge(fixtures.reviewer_tx(), state.catalog, id, Proposal { ruling })
   }
 
   id = fixtures.add_bundle(edit state.catalog, "ann", ["library"])
@@ -190,10 +190,10 @@ test "serving an ad doesn't visit the judged bundles that share its file" {
 
 test "refusing an ad doesn't visit the verdicts that blame its file" {
   var state = State {}
-  blame: List<bundle.Digest> = [bundle.digest_of("trick")]
+  blaming = Proposal { ruling: :condemned, blame: [bundle.digest_of("trick")] }
   for i in 0..4_000 {
     id = fixtures.add_bundle(edit state.catalog, "account {i}", ["trick"])
-    state.decisions.judge(fixtures.reviewer_tx(), state.catalog, id, :condemned, "", blame)
+    state.decisions.judge(fixtures.reviewer_tx(), state.catalog, id, blaming)
   }
 
   id = fixtures.add_bundle(edit state.catalog, "ann", ["trick"])
