@@ -51,6 +51,11 @@ pub Catalog is store.Tables { may edit }
 
 pub fn Catalog.new() -> Catalog { Catalog {} }
 
+// For an id that came from the stored data, and not from a caller. No bundle is ever removed.
+pub fn Catalog.stored_bundle(self, id: Str) -> Bundle {
+  @bundles.get(id) else panic("an id in the store is a stored bundle's")
+}
+
 spec fn Catalog.has_uploaded(self, advertiser: Str, digest: Digest) -> Bool {
   any id: Text {
     @bundles.row(id) is some(row) and row.advertiser == advertiser and row.has(digest)

@@ -126,10 +126,7 @@ fn find_copies(state: State, reviewer: Str, digest: Digest) -> List<Text> {
 }
 
 fn describe(state: State, batch: Batch) -> Condemned {
-  bundles = batch.ids.map(id => {
-    row = state.catalog.bundles.get(id) else panic("a verdict is on a stored bundle")
-    evidence.summary(state.decisions, id, row)
-  })
-
+  bundles =
+    batch.ids.map(id => evidence.summary(state.decisions, id, state.catalog.stored_bundle(id)))
   Condemned { bundles, remaining: batch.remaining }
 }

@@ -334,8 +334,7 @@ pub fn Decisions.untallied_ids(self) -> List<Text> {
 
 pub fn Decisions.tally_old_verdict(edit self, uploads: Catalog, id: Str) {
   if @verdicts.get(id) is some(verdict) and verdict.advertiser is none {
-    judged = uploads.bundles.get(id) else panic("a verdict is on a stored bundle")
-    @set_verdict(id, Verdict { ..verdict, advertiser: judged.advertiser })
+    @set_verdict(id, Verdict { ..verdict, advertiser: uploads.stored_bundle(id).advertiser })
   }
 }
 

@@ -3,7 +3,6 @@
 import json { Json }
 import server/http { Request, Staff }
 import server/verbs { Verbs }
-import ./bundle { Bundle }
 import ./evidence { Summary }
 import ./proposal { Proposal }
 import ./quarantine { Status }
@@ -44,7 +43,7 @@ fn compare(now: State, supposed: State, id: Str) -> Preview {
 
   (held, released) = find_moves(now, supposed, id)
   Preview {
-    status: quarantine.status(supposed.decisions, id, stored_bundle(supposed, id)),
+    status: quarantine.status(supposed.decisions, id, supposed.catalog.stored_bundle(id)),
     would_hold: describe(supposed, held),
     would_release: describe(supposed, released),
   }
@@ -70,16 +69,12 @@ fn find_moves(now: State, supposed: State, judged_id: Str) -> (Set<Text>, Set<Te
   (held_then.difference(held_now), held_now.difference(held_then))
 }
 
-fn stored_bundle(state: State, id: Str) -> Bundle {
-  state.catalog.bundles.get(id) else panic("a judged or held bundle is stored")
-}
-
 fn describe(supposed: State, ids: Set<Text>) -> Affected {
   oldest_first = ids.keys().sorted()
   Affected {
     count: ids.size,
-    advertisers: Set.of(oldest_first.map(id => stored_bundle(supposed, id).advertiser)).size,
+    advertisers: Set.of(oldest_first.map(id => supposed.catalog.stored_bundle(id).advertiser)).size,
     bundles: oldest_first.first_items(max_bundles_shown)
-      .map(id => evidence.summary(supposed.decisions, id, stored_bundle(supposed, id))),
+      .map(id => evidence.summary(supposed.decisions, id, supposed.catalog.stored_bundle(id))),
   }
 }

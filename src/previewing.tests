@@ -6,6 +6,7 @@ import ./clients {
   upload_copies, with_server,
 }
 import ./fixtures { add_bundle }
+import ./bundle
 
 with scenarios
 

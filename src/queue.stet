@@ -93,8 +93,7 @@ fn list_queue(_: Staff<Text>, request: Request, query: QueueQuery) -> Summaries 
 
     suspects.sort_by(suspect => suspect.rank())
     bundles = suspects.first_items(query.limit).map(suspect => {
-      row = state.catalog.bundles.get(suspect.id) else panic("a suspect is a stored bundle")
-      evidence.summary(state.decisions, suspect.id, row)
+      evidence.summary(state.decisions, suspect.id, state.catalog.stored_bundle(suspect.id))
     })
 
     next = if suspects.size > query.limit { some(suspects[query.limit - 1].cursor()) } else { none }
@@ -142,7 +141,7 @@ fn judged_page(state: State, ruling: Ruling, file: Digest?, query: BundleQuery) 
     verdicts.page(
       query.from,
       query.limit,
-      (id, _) => (id, state.catalog.bundles.get(id) else panic("a verdict is on a stored bundle")),
+      (id, _) => (id, state.catalog.stored_bundle(id)),
       max_bytes_scored,
     )
   }
