@@ -13,6 +13,8 @@ import ./tally { Tally }
 import ./verdict { JudgedFile, Reason, Ruling, Signoff, Verdict, Verdicts }
 import ./weights { AdvertiserCount, FileFacts }
 
+part decisions/rules, decisions/upgrading
+
 spec fn counts_for(verdict: Verdict?, ruling: Ruling, digest: Digest, name: Text) -> Bool {
   verdict is some(given)
     and given.ruling == ruling
@@ -31,24 +33,6 @@ pub type Decisions {
 pub Decisions is store.Tables { may edit }
 
 pub fn Decisions.new() -> Decisions { Decisions {} }
-
-// Each verdict is on a stored bundle, lists exactly its files and names no other advertiser.
-pub spec fn Decisions.agree_with(self, uploads: Catalog) -> Bool {
-  every id: Text {
-    if @verdicts.row(id) is some(verdict) {
-      uploads.bundles.row(id) is some(judged)
-        and verdict.lists_files_of(judged)
-        and (verdict.advertiser is none or verdict.advertiser == judged.advertiser)
-    }
-  }
-}
-
-// True once src/upgrade.stet has run.
-pub spec fn Decisions.is_upgraded(self) -> Bool {
-  every id: Text {
-    if @verdicts.row(id) is some(verdict) { verdict.advertiser is not none }
-  }
-}
 
 spec fn Decisions.tally_of(self, ruling: Ruling) -> Tally {
   if ruling is :condemned { @condemned } else { @cleared }
@@ -323,21 +307,6 @@ pub fn supposing_matches_deciding(
   proof_only(identical(supposed, decided))
 }
 
-pub fn Decisions.untallied_ids(self) -> List<Text> {
-  var ids = List<Text>()
-  for row in @verdicts.all() {
-    if row.read(verdict => verdict.advertiser is none) { ids.push(row.key()) }
-  }
-
-  ids
-}
-
-pub fn Decisions.tally_old_verdict(edit self, uploads: Catalog, id: Str) {
-  if @verdicts.get(id) is some(verdict) and verdict.advertiser is none {
-    @set_verdict(id, Verdict { ..verdict, advertiser: uploads.stored_bundle(id).advertiser })
-  }
-}
-
 pub fn Decisions.trust(edit self, tx: Tx, digest: Digest, reason: Reason) {
   claim @trusted.row(digest) == Signoff { reviewer: tx.user_id, at: tx.now, reason }
   claim @trusted.differs_only_at(old @trusted, digest) and identical(@verdicts, old @verdicts)
@@ -477,36 +446,4 @@ fn Decisions.fewest_advertisers_when_condemned(self, digest: Digest) -> Advertis
   spec sources = @verdicts.rows_with(it => it.condemned_by_rarity, (digest, fewest)).keys()
   prove @verdicts.row(sources[0]) is some(verdict) and verdict.condemns_with_count(digest, fewest)
   fewest
-}
-
-// Naming an old verdict's advertiser is the one edit that decides nothing.
-fn only_names_advertiser(earlier: Verdict?, saved: Verdict?) -> Bool {
-  saved is some(verdict) and earlier == Verdict { ..verdict, advertiser: none }
-}
-
-// Which of the rules on decisions a change keeps. `State.rules` names and enforces each one.
-pub data RulesKept { by_reviewer: Bool, by_another: Bool, matches_bundle: Bool }
-
-pub inline fn Decisions.rules_kept(self, before: Decisions, uploads: Catalog, tx: Tx) -> RulesKept {
-  // A new table won't compile until it's listed here. `is_tallied` covers the tallies.
-  Decisions { verdicts, trusted, condemned: _, cleared: _ } = self
-
-  is_reviewer = tx.role >= roles.reviewer
-  by_reviewer = verdicts.all_changes(
-    before.verdicts,
-    (_, earlier, saved) => is_reviewer or only_names_advertiser(earlier, saved),
-  ) and trusted.all_changes(before.trusted, (_, _, _) => is_reviewer)
-
-  by_another = verdicts.all_changes(before.verdicts, (id, earlier, saved) => {
-    uploads.bundles.get(id)?.advertiser != tx.user_id or only_names_advertiser(earlier, saved)
-  })
-
-  matches_bundle = verdicts.all_changes(before.verdicts, (id, _, saved) => {
-    verdict = saved else return true
-    uploads.bundles.get(id) is some(judged)
-      and verdict.files.map(file => file.digest) == judged.digests()
-      and verdict.advertiser == judged.advertiser
-  })
-
-  RulesKept { by_reviewer, by_another, matches_bundle }
 }
