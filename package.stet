@@ -13,4 +13,4 @@ limits src/main.stet
   // The claims on downloads are about `downloads.send`, so nothing else may send a stored file.
   only src/downloads may use attachments.send, attachments.show
   // Only the reviewers' routes may read evidence.
-  only src/copies, src/previewing, src/queue, src/reviewing may use src/evidence.stet, src/tracing.stet
+  only src/browsing, src/copies, src/previewing, src/queue, src/reviewing may use src/evidence.stet, src/tracing.stet

@@ -61,6 +61,8 @@ pub data Summary is Json {
   score: Int,
 }
 
+pub data Summaries is Json { bundles: List<Summary>, next: Text? }
+
 pub fn summary(decided: Decisions, id: Str, row: Bundle) -> Summary {
   claim result.id == id and result.status == quarantine.status(decided, id, row)
   claim result.score == quarantine.score(decided, row)

@@ -12,6 +12,7 @@ import server/saved_state
 import server/slots
 import ./accounts
 import ./advertising
+import ./browsing
 import ./copies
 import ./open_files
 import ./previewing
@@ -26,6 +27,7 @@ import ./upgrade
 fn add_routes(edit router: http.Router<Text>) {
   accounts.add_routes(edit router)
   advertising.add_routes(edit router)
+  browsing.add_routes(edit router)
   copies.add_routes(edit router)
   previewing.add_routes(edit router)
   queue.add_routes(edit router)
