@@ -90,6 +90,7 @@ fn find_staff(everyone: Members, from: Str, limit: Int) -> store.Page<Member> {
     for at, member in scanned.items {
       if member.role < roles.reviewer { continue }
       if staff.size == limit {
+        // The store only gives a cursor for the end of a page, so this asks for one that ends here.
         next = if at == 0 { some(cursor) } else { everyone.list(cursor, at).next }
         return store.Page { items: staff, next }
       }
