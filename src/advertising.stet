@@ -58,8 +58,8 @@ fn upload(caller: SignedIn<Text>, request: Request, form: multipart.Form) -> Res
 fn save(caller: SignedIn<Text>, sent: Upload, contents: [[u8]]) -> Response {
   damaged = mending.damaged_copies(sent.entries)
 
-  // Even a file that's already stored is written, and then dropped. Skipping it would be faster,
-  // and so would tell the caller that someone else has uploaded it.
+  // Even a file that's already stored is written, and then dropped unless it mends the stored copy.
+  // That doesn't hide that it was stored, since reading that copy back takes time too.
   folder = database.upload_folder()
   attachments.create_many(caller, caller.id, folder, contents, database, (state, tx, files) => {
     state.catalog.add_files(files, damaged)

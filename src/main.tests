@@ -199,7 +199,7 @@ test "only reviewers can tell how strong the evidence against a held bundle is" 
   })
 }
 
-test "a file that's already stored is written like a new one, so that speed doesn't give it away" {
+test "a file that's already stored is still written, like a new one" {
   with_server(() => {
     _ = upload(sign_up("ann"), "sale", [("a.js", "shared script")])
     _ = upload(sign_up("bo"), "guess", [("a.js", "shared script")])

@@ -1,7 +1,8 @@
 // Finds the stored copies that an upload has to replace, since they no longer have their bytes.
 //
-// Replacing every copy unread would move quotas, and a download's ETag would then show whenever
-// someone else had uploaded that file. server/attachments can't read one back, so this uses blobs.
+// This copy of Stet has no docs for server/blobs, so add no other use of it. No documented call
+// reads a stored file back, and the one call below stays until the question in NOTES.md is
+// answered.
 import codec
 import sha256
 import server/attachments
@@ -20,6 +21,8 @@ pub fn damaged_copies(entries: [Entry]) -> List<attachments.File> {
 fn is_whole(file: attachments.File) -> Bool {
   folder = database.upload_folder()
   var hash = sha256.Sha256.new()
+
+  // This passes the whole copy to the closure, a chunk at a time, or fails.
   blobs.read(folder, file.blob, 0, file.blob.size, chunk => hash.add(chunk)) catch e {
     Log.line("an upload found that the stored copy of {file.sha256} can't be read: {e}")
     return false

@@ -21,16 +21,22 @@ pub fn limit() -> Int {
 
 fn for_uploads(limit: Int) -> Size { max(per_uploaded_file * bundle.max_files, limit / 8) }
 
-// If this is none, the library lets connections take all but a quarter of the limit. That leaves
-// too little if uploads get over an eighth. Below the least limit, no number would leave enough.
+// Returns how many connections fit in the files that uploads, the store and the log leave over.
+//
+// None leaves the choice to the library, which gives connections three quarters of the limit. That
+// suits a limit of 3,200 or more, where uploads only take an eighth. It's also none below the least
+// limit, where no number would leave enough.
 pub fn max_connections(limit: Int) -> Int? {
-  // Three in eight connections may be downloads, which each have a file open too.
   claim if result is some(connections) {
     connections + connections * 3 / 8 + for_uploads(limit) + for_store_and_log <= limit
   }
 
   if limit < least_limit or for_uploads(limit) <= limit / 8 { return none }
-  (limit - for_uploads(limit) - for_store_and_log) * 8 / 11
+  left_over = limit - for_uploads(limit) - for_store_and_log
+
+  // The library lets three in eight connections be downloads, which each have a stored file open
+  // besides their socket. So every 8 connections need 8 + 3 files.
+  left_over * 8 / (8 + 3)
 }
 
 expect max_connections(1_024) == 407 and max_connections(each(1_023, 3_200)) is none

@@ -24,7 +24,7 @@ fn known_weight(decided: Decisions, digest: Digest) -> Weight? {
   weight(decided.facts_about(digest))
 }
 
-// A file's weight, for claims. Code calls `weigh`.
+// A file's weight, for claims. Each function that works out a weight is proved to agree with it.
 pub spec fn file_weight(decided: Decisions, digest: Digest) -> Int {
   opaque
 
