@@ -1,67 +1,78 @@
 # Quarantine for Related Ads
 
-An HTTP store of advertisement bundles that traces a bad ad to its unusual files, and holds other
-bundles that contain them.
+When an advertising exchange bans a deceptive ad, it often comes back under another account. This HTTP
+service stores the exchange's ads, traces a banned one to its unusual files, and stops serving the other
+ads that contain them until someone has looked.
 
-## Running it
+Three kinds of people use it:
+- **Advertisers** upload ads. Each ad is a *bundle* of files, such as scripts and pictures. Anyone who
+  opens an account is an advertiser.
+- **Reviewers** give bundles a *verdict*, which *condemns* a bad one or *clears* an honest one. A bundle
+  that shares enough with condemned ones is *held*, and waits in the reviewers' queue. Reviewers can also
+  *blame* the files that make an ad bad, and *trust* a common file so that it never counts against one.
+- **Admins** are reviewers who can also appoint and dismiss reviewers. Whoever runs the server names the
+  first admin as it starts.
+
+The exchange fetches ads from `/ads`, which needs no account, and serves none that's held or condemned.
+
+## Catching an ad that comes back
+
+Build the server, and start it with an admin called chief. It keeps its data in data/, and this example
+expects that there's none yet.
 
     stet build
     ADMIN_NAME=chief ADMIN_PASSWORD='a long password' tmp/main
 
-It listens on `HOST`:`PORT` (127.0.0.1:8080), and keeps its data in `DATA` (data/). The two admin
-settings create the first reviewer, who can appoint others. In another shell:
+Run the rest in another shell, which needs `curl` and `jq`. Each line that starts with `#` shows what
+the command above it prints. First, the advertisers Ann and Bo open accounts, and Chief logs in.
 
     url=http://127.0.0.1:8080
-    field() { python3 -c "import json, sys; print(json.load(sys.stdin)['$1'])"; }
-    enter() { curl -s $url/$1 -d name=$2 -d 'password=a long password' | field token; }
+    enter() { curl -s $url/$1 -d name=$2 -d 'password=a long password' | jq -r .token; }
     ann=$(enter join ann); bo=$(enter join bo); chief=$(enter login chief)
+    review() { curl -s --oauth2-bearer $chief -X $1 "$url/review/$2" "${@:3}"; }
 
-    # Ann uploads an ad, and a reviewer condemns it.
-    id=$(echo 'alert("You won!")' | curl -s $url/bundles --oauth2-bearer $ann \
-      -F name=prize -F 'file=@-;filename=prize.js' | field id)
-    curl -X PUT $url/review/bundles/$id/verdict --oauth2-bearer $chief --json '{"ruling": "condemned"}'
+Ann uploads a deceptive ad, and Chief condemns it.
 
-    # The same script comes back under another name and account, and is held.
-    copy=$(echo 'alert("You won!")' | curl -s $url/bundles --oauth2-bearer $bo \
-      -F name=shoes -F 'file=@-;filename=js/shoes.js' | field id)
-    curl $url/review/queue --oauth2-bearer $chief
-    curl $url/review/bundles/$copy --oauth2-bearer $chief
+    script='alert("You won!")'
+    prize=$(echo "$script" | curl -s $url/bundles --oauth2-bearer $ann \
+      -F name=prize -F 'file=@-;filename=prize.js' | jq -r .id)
+    review PUT bundles/$prize/verdict --json '{"ruling": "condemned"}' | jq -c '{name, status}'
+    # {"name":"prize","status":"condemned"}
 
-    # The reviewer blames the script, so that it always weighs 100 and the verdict covers no other
-    # file. A preview first shows which other bundles that would hold or release: here, none.
-    script=$(echo 'alert("You won!")' | sha256sum | cut -c1-64)
-    verdict='{"ruling": "condemned", "blame": ["'$script'"]}'
-    curl $url/review/bundles/$id/preview --oauth2-bearer $chief --json "$verdict"
-    curl -X PUT $url/review/bundles/$id/verdict --oauth2-bearer $chief --json "$verdict"
+Bo uploads the same script under another name. It isn't served, and it shows up in the queue, since a
+score of 50 is enough for a hold.
 
-    # Reversing the verdict releases the copy, as its preview says.
-    curl $url/review/bundles/$id/preview --oauth2-bearer $chief --json '{"ruling": "reversed"}'
-    curl -X DELETE $url/review/bundles/$id/verdict --oauth2-bearer $chief
-    curl $url/ads/$copy/files/js/shoes.js
+    shoes=$(echo "$script" | curl -s $url/bundles --oauth2-bearer $bo \
+      -F name=shoes -F 'file=@-;filename=js/shoes.js' | jq -r .id)
+    curl -s $url/ads/$shoes/files/js/shoes.js | jq -c '{error}'
+    # {"error":"not_found"}
+    review GET queue | jq -c '.bundles[] | {name, status, score}'
+    # {"name":"shoes","status":"held","score":100}
 
-**It needs a hard limit of at least 1,024 open files** (`ulimit -Hn`). It then saves 200 uploaded files
-at a time, which is one of the largest bundles, and keeps up to 407 connections. From 3,200 up, uploads
-get an eighth of the limit, at two for each file, and connections three quarters. Other uploads wait
-their turn. After 20 s, or if too many are waiting, one gets 503 with `Retry-After` and saves nothing.
+Its evidence says why. One file gives the whole score, because one bundle with that file is condemned
+and only one advertiser had it at the time.
 
-**To retire an admin whose password has leaked,** add another, since a password can't be changed:
-1. Restart with a new `ADMIN_NAME` and `ADMIN_PASSWORD`. The name has to be one that nobody has had, or
-   no admin is added. The new admin outranks all the earlier ones.
-2. Log in as the new admin, find the old one's `id` at `GET /reviewers`, and send
-   `DELETE /reviewers/ID`. Their password and tokens then only give an advertiser's access, and no
-   restart gives the role back.
-3. Dismiss anyone on that list whom you didn't appoint. Decisions that were made meanwhile still stand,
-   so look through `/review/bundles?status=cleared`, `status=condemned` and `/review/trusted`.
+    review GET bundles/$shoes | jq -c '.evidence[] | {weight, condemned_bundles, advertisers_when_condemned}'
+    # {"weight":100,"condemned_bundles":1,"advertisers_when_condemned":1}
 
-**Restrict who can reach `/join`,** as with a proxy, since anyone who can may open an account. Enough
-accounts can slow the queue, previews and the condemning of copies, fill the memory and then stop
-verdicts. The proxy has to decode the path first, since `/%6aoin` opens an account too.
+Chief blames that file by its digest. It then weighs 100 however common it is, and the verdict says
+nothing about any other file of Ann's ad.
 
-The first start on an earlier release's data adds its verdicts to the counts of advertisers, and that
-release can't open the data afterward. That takes disk and memory. If memory is already nearly full,
-the start ends with "memory is full", and goes on where it stopped once `STET_MEMORY` is raised.
-Nor can a release without blame open data that has some, so take a backup first. A verdict that an
-earlier release let someone give on their own bundle stands, until another reviewer changes it.
+    digest=$(review GET bundles/$shoes | jq '.evidence[0].digest')
+    review PUT bundles/$prize/verdict --json '{"ruling": "condemned", "blame": ['$digest']}' |
+      jq -c '.evidence[] | {weight, blamed_bundles}'
+    # {"weight":100,"blamed_bundles":1}
+
+If Chief was wrong, he can reverse the verdict. A preview shows first which other ads that would hold or
+release, and afterward Bo's ad is served.
+
+    review POST bundles/$prize/preview --json '{"ruling": "reversed"}' |
+      jq -c '{holds: [.would_hold.bundles[].name], releases: [.would_release.bundles[].name]}'
+    # {"holds":[],"releases":["shoes"]}
+    review DELETE bundles/$prize/verdict | jq -c '{name, status}'
+    # {"name":"prize","status":"unreviewed"}
+    curl -s $url/ads/$shoes/files/js/shoes.js
+    # alert("You won!")
 
 ## Scoring
 
@@ -125,6 +136,36 @@ That a file is stored isn't secret from someone who has the same bytes. Identica
 ETag, an upload takes a little longer to read back a stored copy, and an advertiser at their quota gets
 201 for a stored file and 403 for a new one.
 
+## Operating a server
+
+The server listens on `HOST`:`PORT` (127.0.0.1:8080), and keeps its data in `DATA` (data/). `ADMIN_NAME`
+and `ADMIN_PASSWORD` add an admin as it starts.
+
+**It needs a hard limit of at least 1,024 open files** (`ulimit -Hn`). It then saves 200 uploaded files
+at a time, which is one of the largest bundles, and keeps up to 407 connections. From 3,200 up, uploads
+get an eighth of the limit, at two for each file, and connections three quarters. Other uploads wait
+their turn. After 20 s, or if too many are waiting, one gets 503 with `Retry-After` and saves nothing.
+
+**To retire an admin whose password has leaked,** add another, since a password can't be changed:
+1. Restart with a new `ADMIN_NAME` and `ADMIN_PASSWORD`. The name has to be one that nobody has had, or
+   no admin is added. The new admin outranks all the earlier ones.
+2. Log in as the new admin, find the old one's `id` at `GET /reviewers`, and send
+   `DELETE /reviewers/ID`. Their password and tokens then only give an advertiser's access, and no
+   restart gives the role back.
+3. Dismiss anyone on that list whom you didn't appoint. Decisions that were made meanwhile still stand,
+   so look through `/review/bundles?status=cleared`, `status=condemned` and `/review/trusted`.
+
+**Restrict who can reach `/join`,** as with a proxy, since anyone who can may open an account. Enough
+accounts can slow the queue, previews and the condemning of copies, fill the memory and then stop
+verdicts. The proxy has to decode the path first, since `/%6aoin` opens an account too.
+
+**Take a backup before you upgrade.** The first start on data from a release that had no counts of
+advertisers adds its verdicts to them, and that release can't open the data afterward. That takes disk and
+memory. If memory is already nearly full, the start ends with "memory is full", and goes on where it
+stopped once `STET_MEMORY` is raised. Nor can a release without blame open data that has some.
+A verdict that an earlier release let someone give on their own bundle stands, until another reviewer
+changes it.
+
 ## Limits
 
 - **A mistaken call to condemn copies is hard to undo.** Each copy needs its own reversal, up to 200 for
@@ -148,6 +189,19 @@ ETag, an upload takes a little longer to read back a stored copy, and an adverti
 - **No password can be changed.** Retire the admin or dismiss the reviewer, and use a new account.
 
 ## What's checked
+
+The rules for holding an ad are proved. A bundle is held exactly when it has no verdict and scores 50 or
+more, a trusted file adds nothing to a score, and every hold comes from a file that's shared with a
+condemned bundle. It's also proved that only reviewers and admins make decisions, that nobody judges their
+own bundle, and that the lookup behind `/ads` never finds one that's held or condemned.
+
+Other things that you'd rely on are only tested: that files come back byte for byte, that data survives a
+crash or a failing disk, that only admins appoint reviewers, and that each route calls the proved code
+correctly. So is a file's exact weight, where its condemnations saved different counts of advertisers.
+
+To check it all, run `stet prove --thorough` and `stet test --thorough --scripts`.
+
+### In detail
 
 The numbers are those of the rules in NOTES.md. All the proofs have these limits:
 - They take the server library's word for its tables, indexes and sign-in.
